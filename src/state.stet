@@ -1,0 +1,30 @@
+// The stored data, and the rules that every change to it has to pass.
+import server/saved_state { Tx }
+import server/store
+
+// The role of the maintenance division's accounts. Everyone else is a contractor.
+pub const division_role = 1
+
+pub type Title = Text where 1 <= it.char_count() <= 200
+
+pub data Tender { title: Title, closes_at: Moment }
+
+pub type State { pub tenders: store.Table<Text, Tender> = store.Table() }
+pub State is store.Tables
+
+pub const database = saved_state.Database<State>.new()
+
+pub State is saved_state.Stored {
+  keeps_members = true
+
+  fn rules(before: State, after: State, edit tx: Tx) {
+    // A new table won't compile until it's listed here.
+    State { tenders } = after
+
+    by_division = tenders.all_changes(before.tenders, (_, was, _) => {
+      was is not none or tx.role >= division_role
+    })
+
+    tx.guard_rule("only the division publishes a tender", by_division)
+  }
+}
