@@ -1,0 +1,7 @@
+// Amounts of money, in the division's one currency. The limits keep every total within the 15
+// digits that any JSON reader holds exactly.
+
+pub type Money = Decimal(2)
+
+pub type PerMinute = Money where 0 <= it <= 10_000
+pub type PerTrain = Money where 0 <= it <= 100_000_000

@@ -1,0 +1,9 @@
+// The railway that most tests use: Ash - Birch - Cedar, with two tracks in each section.
+import json
+import ./terms { Leg, Terms, Train }
+
+pub const terms_json: Str = embed "../example/terms.json"
+
+pub fn terms() -> Terms {
+  json.decode<Terms>(terms_json) catch _ { panic("the sample is valid") }
+}

@@ -1,0 +1,154 @@
+// What a division publishes: its line, timetable and charges, and the work that it wants done.
+import error
+import json { Json }
+import ./money { PerMinute, PerTrain }
+
+// Every time in a timetable or a plan counts minutes from the terms' `starts_at`, for up to a year.
+pub type Minute = Int where 0 <= it <= 366 * 24 * 60
+pub type Length = Int where 1 <= it <= 366 * 24 * 60
+pub type Headway = Int where 1 <= it <= 60
+pub type Wait = Int where 0 <= it <= 24 * 60
+
+pub type Name = Text where 1 <= it.size <= 64
+
+// The stretch between two neighboring stations. Any of its tracks can be used in both directions.
+pub data Section { from: Name, to: Name, tracks: List<Name> }
+  where 1 <= tracks.size <= 8, "must have 1 to 8 tracks"
+
+// A train's trip over one section.
+pub data Leg { departs: Minute, arrives: Minute }
+  where departs < arrives, "must arrive after it departs"
+
+pub data Train { name: Name, class: Name, from: Name, to: Name, legs: List<Leg> }
+
+pub data Rate { per_minute: PerMinute, cancellation: PerTrain }
+
+// The track has to be closed for `minutes` in all. Closures under `shortest_closure` don't count.
+pub data Job { track: Name, minutes: Length, shortest_closure: Length }
+
+pub data Window { from: Minute, until: Minute } where from < until, "must end after it begins"
+
+pub type Line = List<Section> where 1 <= it.size <= 200
+pub type Timetable = List<Train> where it.size <= 10_000
+
+const max_legs = 100_000
+
+pub data Terms {
+  starts_at: Moment,
+  line: Line,
+  timetable: Timetable,
+  headway: Headway,          // the least gap between two trains on one track
+  longest_wait: Wait,        // A train that would wait longer, in all, is canceled.
+  charges: Map<Text, Rate>,  // by class of train
+  overrun_fee: PerMinute,
+  work: List<Job>,
+  window: Window,  // when tracks may be closed
+}
+
+pub Terms is Json
+
+// An outbound train meets the sections in the order that the line lists them.
+pub type Direction = outbound | inbound
+
+pub data Route { direction: Direction, first_section: Size }
+
+pub fn Route.section_of(self, leg: Size) -> Int {
+  match @direction {
+    :outbound => @first_section + leg
+    :inbound => @first_section - leg
+  }
+}
+
+// Returns none unless the train has one leg for each section between two stations of the line.
+pub fn Terms.route(self, train: Train) -> Route? {
+  from = try @station_number(train.from)
+  to = try @station_number(train.to)
+  if from == to or (to - from).abs() != train.legs.size { return none }
+  if from < to {
+    Route { direction: :outbound, first_section: from }
+  } else {
+    Route { direction: :inbound, first_section: from - 1 }
+  }
+}
+
+fn Terms.station_number(self, station: Str) -> Size? {
+  if station == @line[0].from { return 0 }
+  (try @line.find_where(section => section.to == station)) + 1
+}
+
+pub fn Terms.tracks(self) -> Set<Text> { Set.of(@line.flat_map(section => section.tracks)) }
+
+// The refusal for input that's well formed, but whose parts don't fit together.
+pub fn flaw(
+  field: Str,
+  take reason: error.Sentence,
+  code: error.Sentence = "invalid",
+) -> error.Error {
+  error.with_field(error.new(422, reason, code), field)
+}
+
+// Fails with the first flaw in these terms.
+pub fn Terms.check(self) {
+  @check_line()
+  @check_charges()
+  @check_timetable()
+  @check_work()
+}
+
+fn Terms.check_line(self) {
+  var stations = Set.of([@line[0].from]), tracks = Set<Name>()
+  for at, section in @line {
+    if at > 0 and section.from != @line[at - 1].to {
+      fail flaw("line[{at}].from", "must be where the section before it ends")
+    }
+
+    if not stations.add(section.to) { fail flaw("line[{at}].to", "is already on the line") }
+    for track in section.tracks {
+      if not tracks.add(track) { fail flaw("line[{at}].tracks", "repeats a track's name") }
+    }
+  }
+}
+
+// If a cancellation were the cheaper, a plan would gain by blocking the line for longer.
+fn Terms.check_charges(self) {
+  for class, rate in @charges {
+    if rate.cancellation < rate.per_minute * @longest_wait {
+      fail flaw("charges.{class}.cancellation", "must be at least the charge for the longest wait")
+    }
+  }
+}
+
+fn Terms.check_timetable(self) {
+  if @timetable.sum(train => train.legs.size) > max_legs {
+    fail flaw("timetable", "has more than {max_legs} legs")
+  }
+
+  var names = Set<Name>()
+  for at, train in @timetable {
+    if not names.add(train.name) { fail flaw("timetable[{at}].name", "is another train's") }
+    if not @charges.has(train.class) { fail flaw("timetable[{at}].class", "has no charges") }
+    if @route(train) is none {
+      fail flaw("timetable[{at}]", "must join two stations, with a leg for each section between")
+    }
+
+    for leg in 1..train.legs.size {
+      if train.legs[leg].departs < train.legs[leg - 1].arrives {
+        fail flaw("timetable[{at}].legs[{leg}]", "departs before the train has arrived")
+      }
+    }
+  }
+}
+
+// A track has at most one job, so that no closure can count toward two.
+fn Terms.check_work(self) {
+  if @work.is_empty() { fail flaw("work", "must have a job") }
+  tracks = @tracks()
+  var worked_on = Set<Name>()
+  for at, job in @work {
+    if not tracks.has(job.track) { fail flaw("work[{at}].track", "isn't on the line") }
+    if not worked_on.add(job.track) { fail flaw("work[{at}].track", "already has a job") }
+    if max(job.minutes, job.shortest_closure) > @window.until - @window.from {
+      fail flaw("work[{at}]", "doesn't fit in the window")
+    }
+  }
+}
