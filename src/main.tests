@@ -1,6 +1,8 @@
 // These tests run the real server on a simulated network, disk and clock, which starts at 09:00 on
 // 2027-03-01.
-import server/scenarios { TestClient, anonymous, as_user }
+import json
+import server/scenarios { TestClient, anonymous, as_user, kill, start }
+import ./samples
 
 with scenarios
 
@@ -18,14 +20,55 @@ fn log_in(name: Str) -> TestClient {
     .with_login(anonymous().post("/login", "name={name}&password={name}+password", :form))
 }
 
-const tender = `{"title":"New rails","closes_at":"2027-03-01T10:00:00Z"}`
+fn tender_json(closes_at: Str = "2027-03-01T10:00:00Z") -> Text {
+  `{"title":"New rails","closes_at":"` + closes_at + `","terms":` + samples.terms_json + "}"
+}
 
-test "only the division publishes a tender, and only one that closes later" {
+// Returns the path of a new tender, which closes at 10:00.
+fn publish(division: TestClient) -> Text {
+  "/tenders/{division.post("/tenders", tender_json()).text_at("id")}"
+}
+
+test "only the division publishes a tender" {
+  with_server(() => {
+    expect anonymous().post("/tenders", tender_json()).status() == 401
+    expect sign_up("ann").post("/tenders", tender_json()).status() == 403
+    expect log_in("division").post("/tenders", tender_json()).status() == 201
+  })
+}
+
+test "a flawed tender is refused, and the reply says where" {
   with_server(() => {
     division = log_in("division")
-    expect anonymous().post("/tenders", tender).status() == 401
-    expect sign_up("ann").post("/tenders", tender).status() == 403
-    expect division.post("/tenders", tender.replace("T10:", "T08:")).status() == 422
-    expect division.post("/tenders", tender).text_at("title") == "New rails"
+    for (body, status, field) in [
+      (tender_json("2027-03-01T08:00:00Z"), 422, "closes_at"),
+      (tender_json("2035-06-04T00:00:01Z"), 422, "closes_at"),
+      (tender_json().replace("L2", "X1"), 422, "terms.timetable[1].name"),
+      (tender_json().replace("490", "480"), 400, "terms.timetable[0].legs[0]"),
+      (tender_json().replace("20.50", "-1"), 400, "terms.charges.local.per_minute"),
+    ] {
+      reply = division.post("/tenders", body)
+      expect reply.status() == status and reply.text_at("field") == field
+    }
+
+    expect division.get("/tenders").int_at("tenders.size") == 0
+  })
+}
+
+test "contractors can read what was published, newest first, even after a crash" {
+  with_server(() => {
+    (division, ann) = (log_in("division"), sign_up("ann"))
+    (older, newer) = (publish(division), publish(division))
+    kill()
+    start([])
+
+    expect ann.get(older).text_at("title") == "New rails"
+    expect ann.get("{older}/terms").body == json.encode(samples.terms())
+    expect ann.get("/tenders/unknown").status() == 404
+
+    first_page = ann.get("/tenders?limit=1")
+    expect newer.ends_with(first_page.text_at("tenders.0.id"))
+    second_page = ann.get("/tenders?from={first_page.text_at("next")}")
+    expect older.ends_with(second_page.text_at("tenders.0.id"))
   })
 }

@@ -1,6 +1,7 @@
 // The stored data, and the rules that every change to it has to pass.
 import server/saved_state { Tx }
 import server/store
+import ./terms { Terms }
 
 // The role of the maintenance division's accounts. Everyone else is a contractor.
 pub const division_role = 1
@@ -9,7 +10,12 @@ pub type Title = Text where 1 <= it.char_count() <= 200
 
 pub data Tender { title: Title, closes_at: Moment }
 
-pub type State { pub tenders: store.Table<Text, Tender> = store.Table() }
+pub type State {
+  pub tenders: store.Table<Text, Tender> = store.Table(),
+  // Terms are large, and a change writes the whole of a row, so they're kept apart from the tender.
+  pub terms: store.Table<Text, Terms> = store.Table(),
+}
+
 pub State is store.Tables
 
 pub const database = saved_state.Database<State>.new()
@@ -19,12 +25,16 @@ pub State is saved_state.Stored {
 
   fn rules(before: State, after: State, edit tx: Tx) {
     // A new table won't compile until it's listed here.
-    State { tenders } = after
+    State { tenders, terms } = after
 
     by_division = tenders.all_changes(before.tenders, (_, was, _) => {
       was is not none or tx.role >= division_role
     })
 
     tx.guard_rule("only the division publishes a tender", by_division)
+
+    is_frozen =
+      tx.keeps_rule("published terms never change", terms.all_old_rows(before.terms, _ => false))
+    proved require is_frozen
   }
 }

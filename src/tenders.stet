@@ -1,28 +1,67 @@
-// The routes that publish tenders.
+// The routes that publish and show tenders.
 import error
 import json { Json }
-import server/http { Created, Reply, Request, Response, Staff }
+import server/http { Created, Reply, Request, Response, SignedIn, Staff }
 import server/verbs { Verbs }
 import ./state { database, Tender, Title }
+import ./terms { flaw, Terms }
 
-pub fn add_routes(edit router: http.Router<Text>) { router.write("POST /tenders", publish) }
+pub fn add_routes(edit router: http.Router<Text>) {
+  router.with(http.Options { max_body: 16 << 20, cpu: 2s }, group => {
+    // allow(mass-assignment): the division sets every field of its terms.
+    group.write("POST /tenders", publish)
+  })
 
-data NewTender is Json { title: Title, closes_at: Moment }
+  router.read("GET /tenders", list)
+  router.read("GET /tenders/:id", show)
+  router.read("GET /tenders/:id/terms", show_terms)
+}
+
 data TenderView is Json { id: Text, title: Text, closes_at: Moment }
 
 fn view(id: Str, tender: Tender) -> TenderView {
   TenderView { id, title: tender.title, closes_at: tender.closes_at }
 }
 
-fn publish(division: Staff<Text>, request: Request, new: NewTender) -> Response {
-  database.write(request, division, (state, tx) => {
-    if new.closes_at <= tx.now {
-      fail error.new(422, "closes_at has passed", code: "too_late")
-    }
+data NewTender is Json { title: Title, closes_at: Moment, terms: Terms }
 
+fn publish(division: Staff<Text>, request: Request, new: NewTender) -> Response {
+  request.compute(() => new.terms.check() catch e {
+    fail error.with_field(e, "terms.{error.field_of(e)}")
+  })
+
+  if new.closes_at > new.terms.starts_at + 1m * new.terms.window.from {
+    fail flaw("closes_at", "must not be after the window opens")
+  }
+
+  database.write(request, division, (state, tx) => {
+    if new.closes_at <= tx.now { fail flaw("closes_at", "has passed") }
     id = tx.new_id()
     tender = Tender { title: new.title, closes_at: new.closes_at }
     state.tenders.insert(id, tender)
+    state.terms.insert(id, new.terms)
     Created(view(id, tender)).respond()
   })
+}
+
+type PageSize = Int where 1 <= it <= 200
+data Wanted is http.Query { from: Text = "", limit: PageSize = 50 }
+
+data TenderList { tenders: List<TenderView>, next: Text? }
+TenderList is Json { writes_null = true }
+
+fn list(_: SignedIn<Text>, request: Request, wanted: Wanted) -> TenderList {
+  database.read(request, state => {
+    newest_first = state.tenders.all().reversed()
+    page = newest_first.page(wanted.from, wanted.limit, (id, tender) => view(id, tender))
+    TenderList { tenders: page.items, next: page.next }
+  })
+}
+
+fn show(_: SignedIn<Text>, request: Request, id: Str) -> TenderView {
+  database.read(request, state => view(id, error.found(state.tenders.get(id))))
+}
+
+fn show_terms(_: SignedIn<Text>, request: Request, id: Str) -> Terms {
+  database.read(request, state => error.found(state.terms.get(id)))
 }
