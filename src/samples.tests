@@ -1,9 +1,14 @@
 // The railway that most tests use: Ash - Birch - Cedar, with two tracks in each section.
 import json
-import ./terms { Leg, Terms, Train }
+import ./plans { Closure }
+import ./terms { Minute, Name, Terms }
 
 pub const terms_json: Str = embed "../example/terms.json"
 
 pub fn terms() -> Terms {
   json.decode<Terms>(terms_json) catch _ { panic("the sample is valid") }
+}
+
+pub fn closed(track: Name, from: Minute, until: Minute) -> Closure {
+  Closure { track, from, until }
 }

@@ -1,0 +1,87 @@
+// A contractor's plan: which tracks it will close, and when.
+import json { Json }
+import ./terms { flaw, Job, Minute, Name, Terms }
+
+// Trains may use the track up to `from`, and again at `until`.
+pub data Closure { track: Name, from: Minute, until: Minute }
+  where from < until, "must end after it begins"
+
+pub Closure is Json
+
+pub type Closures = List<Closure> where it.size <= 1_000
+
+pub fn Closure.minutes(self) -> Int { @until - @from }
+
+// Whether some track is booked twice for the same minute, which would count as work twice.
+pub spec fn books_twice(closures: [Closure]) -> Bool {
+  any i in 0..closures.size {
+    any j in 0..i {
+      closures[i].track == closures[j].track
+        and max(closures[i].from, closures[j].from) < min(closures[i].until, closures[j].until)
+    }
+  }
+}
+
+pub spec fn does_all_work(terms: Terms, plan: [Closure]) -> Bool {
+  every job in terms.work {
+    plan.sum(closure => {
+      length = closure.until - closure.from
+      if closure.track == job.track and length >= job.shortest_closure { length } else { 0 }
+    }) >= job.minutes
+  }
+}
+
+// Fails unless the closures are of the line's tracks, and no two of one track overlap.
+pub fn check_closures(terms: Terms, closures: Closures) {
+  claim if succeeds { not books_twice(closures) }
+
+  tracks = terms.tracks()
+  for at, closure in closures {
+    if not tracks.has(closure.track) { fail flaw("closures[{at}].track", "isn't on the line") }
+    if closures[..at].any(earlier => overlap(earlier, closure)) {
+      fail flaw("closures[{at}]", "overlaps an earlier closure of its track")
+    }
+  }
+}
+
+fn overlap(a: Closure, b: Closure) -> Bool {
+  a.from < b.until and b.from < a.until and a.track == b.track
+}
+
+// Fails unless a contractor may bid with this plan.
+pub fn check_plan(terms: Terms, plan: Closures) {
+  claim if succeeds { does_all_work(terms, plan) and not books_twice(plan) }
+  claim if succeeds {
+    every closure in plan {
+      terms.window.from <= closure.from and closure.until <= terms.window.until
+    }
+  }
+
+  check_closures(terms, plan)
+  for at, closure in plan {
+    if closure.from < terms.window.from or closure.until > terms.window.until {
+      fail flaw("closures[{at}]", "is outside the window")
+    }
+  }
+
+  if omitted_job(terms, plan) is some(at) {
+    job = terms.work[at]
+    fail flaw(
+      "closures",
+      "work[{at}] needs {job.minutes} minutes, in closures of at least {job.shortest_closure}",
+      code: "omits_work",
+    )
+  }
+}
+
+// Returns the position of the first job that the plan leaves too little time for.
+pub fn omitted_job(terms: Terms, plan: Closures) -> Size? {
+  claim (result is none) == does_all_work(terms, plan)
+
+  terms.work.find_where(job => plan.sum(closure => minutes_toward(job, closure)) < job.minutes)
+}
+
+fn minutes_toward(job: Job, closure: Closure) -> Int {
+  is_useful = closure.track == job.track and closure.minutes() >= job.shortest_closure
+  if is_useful { closure.minutes() } else { 0 }
+}
