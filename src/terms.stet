@@ -50,6 +50,14 @@ pub Terms is Json
 // An outbound train meets the sections in the order that the line lists them.
 pub type Direction = outbound | inbound
 
+// The station where a train waits for this section.
+pub fn Section.entrance(self, direction: Direction) -> Name {
+  match direction {
+    :outbound => @from
+    :inbound => @to
+  }
+}
+
 pub data Route { direction: Direction, first_section: Size }
 
 pub fn Route.section_of(self, leg: Size) -> Int {

@@ -9,7 +9,7 @@ pub data Passage { train: Name, direction: Direction, enters: Int, leaves: Int }
 
 pub Passage is Json
 
-pub spec fn opposing_trains_never_meet(passages: [Passage]) -> Bool {
+spec fn opposing_trains_never_meet(passages: [Passage]) -> Bool {
   every a in passages {
     every b in passages {
       a.direction == b.direction or a.leaves <= b.enters or b.leaves <= a.enters

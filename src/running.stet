@@ -1,0 +1,94 @@
+// Runs a timetable through a set of closures. Trains are served first come, first served.
+import ./plans { Closure }
+import ./terms { Direction, Length, Name, Section, Terms, Wait }
+import ./track { misses, Track }
+
+pub type Outcome = arrived(late: Wait) | canceled(at: Name)
+
+// `outcomes` is in the order of the timetable. Track's own claims keep opposing trains apart.
+pub data Run { tracks: Map<Text, Track>, outcomes: List<Outcome> }
+
+// A train at a station, ready for its next leg. It never makes up time, so `late` only grows.
+data Waiting { ready: Int, train: Size, leg: Size, late: Wait }
+
+fn goes_first(a: Waiting, b: Waiting) -> Bool { (a.ready, a.train) < (b.ready, b.train) }
+
+spec fn know_their_closures(tracks: Map<Text, Track>, closures: [Closure]) -> Bool {
+  every name, track in tracks {
+    every closure in closures { closure.track != name or track.closures.has(closure) }
+  }
+}
+
+// The terms have to have passed `check`.
+pub fn run_trains(terms: Terms, closures: [Closure]) -> Run {
+  claim result.outcomes.size == terms.timetable.size
+  claim every name, track in result.tracks {
+    every closure in closures {
+      every passage in track.passages {
+        closure.track != name or misses(closure, passage.enters, passage.leaves)
+      }
+    }
+  }
+
+  var tracks = Map<Text, Track>()
+  for name in terms.tracks() {
+    invariant know_their_closures(tracks, closures)
+
+    tracks[name] = Track(name, closures, terms.headway)
+  }
+
+  routes = terms.timetable.map(train => terms.route(train) else panic("the terms were checked"))
+  var outcomes = List.filled(terms.timetable.size, Outcome.arrived(0)), queue = Heap<Waiting>()
+  for at, train in terms.timetable {
+    queue.push(Waiting { ready: train.legs[0].departs, train: at, leg: 0, late: 0 }, goes_first)
+  }
+
+  while queue.pop(goes_first) is some(waiting) {
+    invariant know_their_closures(tracks, closures)
+
+    train = terms.timetable[waiting.train]
+    direction = routes[waiting.train].direction
+    section = terms.line[routes[waiting.train].section_of(waiting.leg)]
+    leg = train.legs[waiting.leg]
+    minutes = leg.arrives - leg.departs
+
+    (name, enters) = soonest_track(tracks, section, direction, waiting.ready, minutes)
+    late = enters - leg.departs
+    if late > terms.longest_wait {
+      outcomes[waiting.train] = :canceled(section.entrance(direction))
+      continue
+    }
+
+    edit chosen = tracks.get(name) else panic("every track of the line is there")
+    chosen.admit(train.name, direction, waiting.ready, minutes)
+    if train.legs.get(waiting.leg + 1) is some(next) {
+      queue.push(
+        Waiting { ..waiting, ready: next.departs + late, leg: waiting.leg + 1, late },
+        goes_first,
+      )
+    } else {
+      outcomes[waiting.train] = :arrived(late)
+    }
+  }
+
+  Run { tracks, outcomes }
+}
+
+// Returns the track that lets a train leave soonest, and when. On a tie, the two directions take
+// tracks from opposite ends of the section's list, which keeps them out of each other's way.
+fn soonest_track(
+  tracks: Map<Text, Track>,
+  section: Section,
+  direction: Direction,
+  ready: Int,
+  minutes: Length,
+) -> (Name, Int) {
+  slots = section.tracks.map(name => tracks[name].next_slot(direction, ready, minutes))
+  soonest = slots.min() else panic("a section has a track")
+  at = match direction {
+    :outbound => slots.find_where(slot => slot == soonest)
+    :inbound => slots.find_last_where(slot => slot == soonest)
+  }
+
+  (section.tracks[at else panic("the soonest is one of them")], soonest)
+}
