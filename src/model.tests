@@ -1,0 +1,118 @@
+// A slow, plain model of how trains run, which ticks through the minutes and tries every slot. It
+// calls none of the code that it checks.
+import ./plans { Closure }
+import ./running { Outcome, run_trains }
+import ./samples
+import ./terms { Leg, Name, Section, Terms, Train }
+
+type Station = Int where 0 <= it <= 3
+type Few = Int where 1 <= it <= 3
+type Short = Int where 1 <= it <= 12
+type Early = Int where 0 <= it <= 40
+
+data Service { from: Station, to: Station, starts: Early, minutes: Short, dwell: Station }
+data Block { section: Few, track: Few, from: Early, minutes: Early }
+
+// A line of three sections, which is small enough that trains and closures often clash.
+data World {
+  track_counts: [Few; 3],
+  services: List<Service>,
+  blocks: List<Block>,
+  headway: Few,
+  longest_wait: Early,
+}
+
+fn World.running_services(self) -> List<Service> { @services.filter(it => it.from != it.to) }
+
+fn World.closures(self) -> List<Closure> {
+  @blocks.map(it => {
+    samples.closed("{it.section - 1}/{it.track - 1}", it.from, it.from + it.minutes + 1)
+  })
+}
+
+fn World.terms(self) -> Terms {
+  var line = List<Section>(), timetable = List<Train>()
+  for at, count in @track_counts {
+    tracks = List.filled_by(count, track => Name("{at}/{track}"))
+    line.push(Section { from: "{at}", to: "{at + 1}", tracks })
+  }
+
+  for at, service in @running_services() {
+    legs = List.filled_by((service.to - service.from).abs(), leg => {
+      departs = service.starts + leg * (service.minutes + service.dwell)
+      Leg { departs, arrives: departs + service.minutes }
+    })
+
+    (from, to) = ("{service.from}", "{service.to}")
+    timetable.push(Train { name: "{at}", class: "local", from, to, legs })
+  }
+
+  Terms { ..samples.terms(), line, timetable, headway: @headway, longest_wait: @longest_wait }
+}
+
+data Trip { train: Name, track: Text, step: Int, enters: Int, leaves: Int }
+
+fn is_possible(trip: Trip, booked: [Trip], closures: [Closure], headway: Int) -> Bool {
+  for minute in trip.enters..trip.leaves {
+    if closures.any(it => it.track == trip.track and it.from <= minute < it.until) { return false }
+  }
+
+  booked.filter(it => it.track == trip.track).all(earlier => {
+    if earlier.step != trip.step { return trip.enters - earlier.leaves >= headway }
+    trip.enters - earlier.enters >= headway and trip.leaves - earlier.leaves >= headway
+  })
+}
+
+data Position { station: Int, ready: Int, waited: Int = 0, outcome: Outcome? = none }
+
+fn World.first_trip(self, train: Int, service: Service, at: Position, booked: [Trip]) -> Trip? {
+  step = (service.to - service.from).sign()
+  section = min(at.station, at.station + step)
+  (count, closures) = (@track_counts[section], @closures())
+  for enters in at.ready..=at.ready + @longest_wait - at.waited {
+    for choice in 0..count {
+      track = "{section}/{if step > 0 { choice } else { count - 1 - choice }}"
+      trip = Trip { train: "{train}", track, step, enters, leaves: enters + service.minutes }
+      if is_possible(trip, booked, closures, @headway) { return trip }
+    }
+  }
+
+  none
+}
+
+fn World.play(self) -> (List<Outcome>, List<Trip>) {
+  services = @running_services()
+  var positions = services.map(it => Position { station: it.from, ready: it.starts })
+  var booked = List<Trip>(), minute = 0
+  while positions.any(it => it.outcome is none) {
+    for train, service in services {
+      edit at = positions[train]
+      if at.outcome is not none or at.ready != minute { continue }
+      trip = @first_trip(train, service, at, booked) else {
+        at.outcome = :canceled("{at.station}")
+        continue
+      }
+
+      at.waited += trip.enters - minute
+      at.station += trip.step
+      at.ready = trip.leaves + service.dwell
+      if at.station == service.to { at.outcome = :arrived(at.waited) }
+      booked.push(trip)
+    }
+
+    minute += 1
+  }
+
+  (positions.filter_map(it => it.outcome), booked)
+}
+
+test "every train and every track agrees with the model" (world: World) {
+  run = run_trains(world.terms(), world.closures())
+  (outcomes, trips) = world.play()
+  expect run.outcomes == outcomes
+  for name, track in run.tracks {
+    expected = trips.filter(it => it.track == name)
+    expect track.passages.map(it => (it.train, it.direction is :outbound, it.enters, it.leaves))
+      == expected.map(it => (it.train, it.step > 0, it.enters, it.leaves))
+  }
+}
