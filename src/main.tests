@@ -44,6 +44,7 @@ test "a flawed tender is refused, and the reply says where" {
       (tender_json("2027-03-01T08:00:00Z"), 422, "closes_at"),
       (tender_json("2035-06-04T00:00:01Z"), 422, "closes_at"),
       (tender_json().replace("L2", "X1"), 422, "terms.timetable[1].name"),
+      (tender_json().replace(`, "AB2"`, ""), 422, "terms.timetable[1]"),
       (tender_json().replace("490", "480"), 400, "terms.timetable[0].legs[0]"),
       (tender_json().replace("20.50", "-1"), 400, "terms.charges.local.per_minute"),
     ] {

@@ -3,6 +3,7 @@ import error
 import json { Json }
 import server/http { Created, Reply, Request, Response, SignedIn, Staff }
 import server/verbs { Verbs }
+import ./disruption
 import ./state { database, Tender, Title }
 import ./terms { flaw, Terms }
 
@@ -25,11 +26,17 @@ fn view(id: Str, tender: Tender) -> TenderView {
 
 data NewTender is Json { title: Title, closes_at: Moment, terms: Terms }
 
-fn publish(division: Staff<Text>, request: Request, new: NewTender) -> Response {
-  request.compute(() => new.terms.check() catch e {
+fn check_terms(terms: Terms) {
+  {
+    terms.check()
+    disruption.check_runs_on_time(terms)
+  } catch e {
     fail error.with_field(e, "terms.{error.field_of(e)}")
-  })
+  }
+}
 
+fn publish(division: Staff<Text>, request: Request, new: NewTender) -> Response {
+  request.compute(() => check_terms(new.terms))
   if new.closes_at > new.terms.starts_at + 1m * new.terms.window.from {
     fail flaw("closes_at", "must not be after the window opens")
   }

@@ -1,0 +1,69 @@
+// Puts a price on what happened to the trains.
+import json { Json }
+import server/store
+import ./money { Money }
+import ./plans { Closure }
+import ./running { Outcome, run_trains }
+import ./terms { flaw, Name, Rate, Terms, Wait }
+
+pub data Delay { train: Name, minutes: Wait, charge: Money }
+pub data Cancellation { train: Name, at: Name, charge: Money }
+
+pub type Disruption {
+  pub readonly delays: List<Delay>,
+  pub readonly cancellations: List<Cancellation>,
+  pub readonly charge: Money,
+}
+  claim @charge == @delays.sum(it => it.charge) + @cancellations.sum(it => it.charge)
+
+pub Disruption is Json
+pub Disruption is store.Row
+
+spec fn owed_for(terms: Terms, number: Int, outcome: Outcome) -> Money {
+  train = terms.timetable.get(number) else return 0
+  rate = terms.charges.get(train.class) else return 0
+  match outcome {
+    :arrived(late) => rate.per_minute * late
+    :canceled(_) => rate.cancellation
+  }
+}
+
+// Lists each train that was late or canceled, at the rates for its class.
+pub fn Disruption.of(terms: Terms, outcomes: [Outcome]) -> Disruption {
+  require outcomes.size == terms.timetable.size
+  claim result.charge == range_list(0, outcomes.size).sum(at => owed_for(terms, at, outcomes[at]))
+  claim result.charge >= 0
+  claim result.delays.size == outcomes.count(it => it is :arrived(late) and late > 0)
+  claim result.cancellations.size == outcomes.count(it => it is :canceled(_))
+
+  var delays = List<Delay>(), cancellations = List<Cancellation>()
+  for number, outcome in outcomes {
+    invariant delays.sum(it => it.charge) + cancellations.sum(it => it.charge)
+      == range_list(0, number).sum(at => owed_for(terms, at, outcomes[at]))
+
+    train = terms.timetable[number]
+    rate = terms.charges.get(train.class) else panic("the terms were checked")
+    match outcome {
+      :arrived(0) => {}
+      :arrived(minutes) =>
+        delays.push(Delay { train: train.name, minutes, charge: rate.per_minute * minutes })
+      :canceled(at) =>
+        cancellations.push(Cancellation { train: train.name, at, charge: rate.cancellation })
+    }
+  }
+
+  charge = delays.sum(it => it.charge) + cancellations.sum(it => it.charge)
+  Disruption { delays, cancellations, charge }
+}
+
+pub fn Disruption.caused_by(terms: Terms, closures: [Closure]) -> Disruption {
+  Disruption.of(terms, run_trains(terms, closures).outcomes)
+}
+
+// Fails unless every train is on time with nothing closed, since a contractor would otherwise pay
+// for the timetable's own conflicts.
+pub fn check_runs_on_time(terms: Terms) {
+  if run_trains(terms, []).outcomes.find_where(it => it is not :arrived(0)) is some(at) {
+    fail flaw("timetable[{at}]", "is held up by another train, even with no track closed")
+  }
+}
