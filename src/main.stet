@@ -10,11 +10,13 @@ import server/http
 import server/members
 import server/saved_state
 import ./accounts
+import ./contractors
 import ./state { database, division_role }
 import ./tenders
 
 fn add_routes(edit router: http.Router<Text>) {
   accounts.add_routes(edit router)
+  contractors.add_routes(edit router)
   tenders.add_routes(edit router)
   router.health("/healthz", () => true)
 }

@@ -73,3 +73,16 @@ test "contractors can read what was published, newest first, even after a crash"
     expect older.ends_with(second_page.text_at("tenders.0.id"))
   })
 }
+
+test "the division approves contractors and revokes its approval" {
+  with_server(() => {
+    (division, ann) = (log_in("division"), sign_up("ann"))
+    expect ann.put("/contractors/ann", "").status() == 403
+    expect division.put("/contractors/nobody", "").status() == 404
+    expect division.put("/contractors/division", "").status() == 409
+    expect division.put("/contractors/ann", "").status() == 204
+    expect division.get("/contractors").json_at("contractors") == `["ann"]`
+    expect division.delete("/contractors/ann").status() == 204
+    expect division.get("/contractors").json_at("contractors") == "[]"
+  })
+}

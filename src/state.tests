@@ -33,3 +33,11 @@ test "published terms never change" {
   expect broken_rule(published(), "division", early, state => state.terms.remove("t"))
     .contains("never change")
 }
+
+fn approve(edit state: State, name: Str) { state.contractors.put(name, Contractor { name }) }
+
+test "only the division approves a contractor" {
+  expect broken_rule(State {}, "division", early, state => approve(edit state, "ann")) == ""
+  expect broken_rule(State {}, "ann", early, state => approve(edit state, "ann"))
+    .contains("approves")
+}
