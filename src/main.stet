@@ -8,16 +8,23 @@ import server/auth
 import server/config
 import server/http
 import server/members
+import server/private_rows
 import server/saved_state
 import ./accounts
+import ./access
+import ./bids
 import ./contractors
 import ./state { database, division_role }
 import ./tenders
+
+// Nothing else can look inside a bid, whichever route is added later.
+claim never uses private_rows.read_as except [access.own_bid, state.State.rules]
 
 fn add_routes(edit router: http.Router<Text>) {
   accounts.add_routes(edit router)
   contractors.add_routes(edit router)
   tenders.add_routes(edit router)
+  bids.add_routes(edit router)
   router.health("/healthz", () => true)
 }
 

@@ -1,8 +1,11 @@
 // These tests run the real server on a simulated network, disk and clock, which starts at 09:00 on
 // 2027-03-01.
 import json
-import server/scenarios { TestClient, anonymous, as_user, kill, start }
-import ./samples
+import server/scenarios { Reply, TestClient, anonymous, as_user, kill, start, wait }
+import server/two_worlds
+import ./money { Money }
+import ./plans { Closure }
+import ./samples { closed }
 
 with scenarios
 
@@ -84,5 +87,66 @@ test "the division approves contractors and revokes its approval" {
     expect division.get("/contractors").json_at("contractors") == `["ann"]`
     expect division.delete("/contractors/ann").status() == 204
     expect division.get("/contractors").json_at("contractors") == "[]"
+  })
+}
+
+fn contractor(division: TestClient, name: Str) -> TestClient {
+  client = sign_up(name)
+  expect division.put("/contractors/{name}", "").status() == 204
+  client
+}
+
+const at_night = [closed("AB1", 0, 120)]
+const in_the_peak = [closed("AB1", 420, 540)]  // This holds L2 for 7 minutes, which costs 143.50.
+
+fn bid(client: TestClient, tender: Str, price: Money, closures: [Closure]) -> Reply {
+  client.put("{tender}/bid", json.object().put("price", price).put("closures", closures).finish())
+}
+
+test "a contractor can replace or withdraw its bid until closing" {
+  with_server(() => {
+    division = log_in("division")
+    (ann, tender) = (contractor(division, "ann"), publish(division))
+    expect bid(ann, tender, 900, at_night).status() == 200
+    expect ann.delete("{tender}/bid").status() == 204
+    expect ann.get("{tender}/bid").status() == 404 and ann.delete("{tender}/bid").status() == 404
+    expect bid(ann, tender, 800, at_night).status() == 200
+    expect bid(ann, tender, 700, in_the_peak).status() == 200
+
+    wait(1h)
+    expect bid(ann, tender, 600, at_night).status() == 409
+    expect ann.delete("{tender}/bid").status() == 409
+    expect ann.get("{tender}/bid").json_at("price") == "700.00"
+  })
+}
+
+test "a bid needs approval and all of the work, and a refused one leaves the last in place" {
+  with_server(() => {
+    division = log_in("division")
+    (ann, tender) = (contractor(division, "ann"), publish(division))
+    expect bid(sign_up("bo"), tender, 900, at_night).status() == 403
+    expect bid(division, tender, 900, at_night).status() == 403
+    expect bid(ann, "/tenders/unknown", 900, at_night).status() == 404
+    expect bid(ann, tender, 900, at_night).status() == 200
+    expect bid(ann, tender, 800, [closed("AB1", 0, 119)]).text_at("error") == "omits_work"
+    expect bid(ann, tender, -1, at_night).status() == 400
+    _ = division.delete("/contractors/ann")
+    expect bid(ann, tender, 800, at_night).status() == 403
+    expect ann.get("{tender}/bid").json_at("price") == "900.00"
+  })
+}
+
+// This runs in two worlds, and Ann bids in only one. Then the others try every route, and the test
+// fails if they're sent anything different.
+test "before closing, not even the division can tell that Ann has bid" {
+  two_worlds.run(with_server, worlds => {
+    division = log_in("division")
+    (ann, bo, tender) = (contractor(division, "ann"), contractor(division, "bo"), publish(division))
+    _ = bid(bo, tender, 800, in_the_peak)
+    _ = worlds.secretly(
+      owner: ann,
+      outsiders: [bo, division, anonymous()],
+      () => bid(ann, tender, 900, at_night),
+    )
   })
 }

@@ -5,3 +5,4 @@ pub type Money = Decimal(2)
 
 pub type PerMinute = Money where 0 <= it <= 10_000
 pub type PerTrain = Money where 0 <= it <= 100_000_000
+pub type Price = Money where 0 <= it <= 1_000_000_000_000

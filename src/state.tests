@@ -1,6 +1,6 @@
 // These tests break each rule in `State.rules` on purpose. The routes never do, so nothing else
 // would notice if a rule were weakened or removed.
-import ./samples
+import ./samples { closed }
 
 const closes_at = Moment.epoch() + 1h
 const early = closes_at - 1ms
@@ -9,6 +9,7 @@ fn published() -> State {
   var state = State {}
   state.tenders.insert("t", Tender { title: "Rails", closes_at })
   state.terms.insert("t", samples.terms())
+  approve(edit state, "ann")
   state
 }
 
@@ -22,8 +23,10 @@ fn broken_rule(before: State, user: Str, now: Moment, make_edit: fn(edit State))
 }
 
 test "only the division publishes a tender" {
-  expect broken_rule(State {}, "division", early, state => state = published()) == ""
-  expect broken_rule(State {}, "ann", early, state => state = published()).contains("publishes")
+  tender = Tender { title: "Rails", closes_at }
+  expect broken_rule(State {}, "division", early, state => state.tenders.put("t", tender)) == ""
+  expect broken_rule(State {}, "ann", early, state => state.tenders.put("t", tender))
+    .contains("publishes")
 }
 
 test "published terms never change" {
@@ -40,4 +43,34 @@ test "only the division approves a contractor" {
   expect broken_rule(State {}, "division", early, state => approve(edit state, "ann")) == ""
   expect broken_rule(State {}, "ann", early, state => approve(edit state, "ann"))
     .contains("approves")
+}
+
+fn seal(edit state: State, bidder: Str, minutes: Int = 120) {
+  closures = [closed("AB1", 0, minutes)]
+  bid = Bid { contractor: bidder, price: 100, closures, sealed_at: early }
+  state.bids.put(("t", bidder), Private(bidder, bid))
+}
+
+fn with_bid() -> State {
+  var state = published()
+  seal(edit state, "ann")
+  state
+}
+
+test "a bid is an approved contractor's own" {
+  expect broken_rule(published(), "ann", early, state => seal(edit state, "ann")) == ""
+  expect broken_rule(published(), "bo", early, state => seal(edit state, "ann")).contains("own")
+  expect broken_rule(published(), "bo", early, state => seal(edit state, "bo")).contains("own")
+  expect broken_rule(with_bid(), "division", early, state => state.bids.clear()).contains("own")
+}
+
+test "no bid changes after closing" {
+  expect broken_rule(published(), "ann", closes_at, state => seal(edit state, "ann"))
+    .contains("closing")
+  expect broken_rule(with_bid(), "ann", closes_at, state => state.bids.clear()).contains("closing")
+}
+
+test "every bid does the required work" {
+  expect broken_rule(published(), "ann", early, state => seal(edit state, "ann", 119))
+    .contains("work")
 }
