@@ -9,3 +9,14 @@ pub fn own_bid(state: State, caller: SignedIn<Text>, tender_id: Str) -> Bid? {
   stored = try state.bids.get((tender_id, caller.id))
   stored.read(private_rows.read_as(caller.id))
 }
+
+// Once a tender has closed, its bids are public, so that anyone can check the ranking.
+pub fn opened_bid(state: State, tender_id: Str, bidder: Str) -> Bid? {
+  claim if result is not none {
+    state.tenders.row(tender_id) is some(tender) and tender.stage is :judging(_) | :ranked(_)
+  }
+
+  if (try state.tenders.get(tender_id)).stage is not :judging(_) | :ranked(_) { return none }
+  stored = try state.bids.get((tender_id, bidder))
+  stored.read(private_rows.read_as(bidder))
+}

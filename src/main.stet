@@ -13,18 +13,20 @@ import server/saved_state
 import ./accounts
 import ./access
 import ./bids
+import ./closing
 import ./contractors
 import ./state { database, division_role }
 import ./tenders
 
 // Nothing else can look inside a bid, whichever route is added later.
-claim never uses private_rows.read_as except [access.own_bid, state.State.rules]
+claim never uses private_rows.read_as except [access.own_bid, access.opened_bid, state.State.rules]
 
 fn add_routes(edit router: http.Router<Text>) {
   accounts.add_routes(edit router)
   contractors.add_routes(edit router)
   tenders.add_routes(edit router)
   bids.add_routes(edit router)
+  closing.add_job(edit router)
   router.health("/healthz", () => true)
 }
 

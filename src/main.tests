@@ -1,7 +1,9 @@
 // These tests run the real server on a simulated network, disk and clock, which starts at 09:00 on
 // 2027-03-01.
 import json
-import server/scenarios { Reply, TestClient, anonymous, as_user, kill, start, wait }
+import server/scenarios {
+  Reply, TestClient, anonymous, as_user, becomes_true, kill, move_clock, start, wait,
+}
 import server/two_worlds
 import ./money { Money }
 import ./plans { Closure }
@@ -148,5 +150,24 @@ test "before closing, not even the division can tell that Ann has bid" {
       outsiders: [bo, division, anonymous()],
       () => bid(ann, tender, 900, at_night),
     )
+  })
+}
+
+fn wait_for_ranking(client: TestClient, tender: Str) {
+  expect becomes_true(1m, () => client.get(tender).text_at("stage") == "ranked")
+}
+
+test "a tender closes by itself, and stays closed if the clock goes back" {
+  with_server(() => {
+    division = log_in("division")
+    (ann, tender) = (contractor(division, "ann"), publish(division))
+    expect bid(ann, tender, 900, at_night).status() == 200
+    wait(59m)
+    expect ann.get(tender).text_at("stage") == "bidding"
+    wait(1m)
+    wait_for_ranking(ann, tender)
+
+    move_clock(-30m)
+    expect bid(ann, tender, 800, at_night).status() == 409
   })
 }

@@ -3,8 +3,10 @@ import error
 import server/private_rows { Private }
 import server/saved_state { Tx }
 import server/store
+import ./disruption { Disruption }
 import ./money { Price }
 import ./plans { Closures }
+import ./ranking { Score }
 import ./terms { Terms }
 
 // The role of the maintenance division's accounts. Everyone else is a contractor.
@@ -12,9 +14,26 @@ pub const division_role = 1
 
 pub type Title = Text where 1 <= it.char_count() <= 200
 
-pub data Tender { title: Title, closes_at: Moment }
+// `judging` counts the bids that have been judged so far, and `ranked` has the winner first.
+pub type Stage = bidding | judging(Size) | ranked(List<Score>)
 
-pub fn Tender.takes_bids(self, now: Moment) -> Bool { now < @closes_at }
+pub data Tender { title: Title, closes_at: Moment, stage: Stage = :bidding }
+
+// The time ends bidding even if the closing job is late, and the stage even if the clock goes back.
+pub fn Tender.takes_bids(self, now: Moment) -> Bool { @stage is :bidding and now < @closes_at }
+
+pub data TenderIndexes { closing: store.Due }
+
+pub TenderIndexes is store.Indexes<Text, Tender> {
+  fn add_keys(edit self, _id: Text, tender: Tender) {
+    // A job's step has to change the time at which it's due.
+    match tender.stage {
+      :bidding => @closing.add(tender.closes_at)
+      :judging(judged) => @closing.add(tender.closes_at + 1ms * (judged + 1))
+      :ranked(_) => {}
+    }
+  }
+}
 
 pub data Contractor { name: Text }
 
@@ -23,11 +42,13 @@ pub data Bid { contractor: Text, price: Price, closures: Closures, sealed_at: Mo
 pub type State {
   // Those whom the division has approved, by their account's id.
   pub contractors: store.Table<Text, Contractor> = store.Table(),
-  pub tenders: store.Table<Text, Tender> = store.Table(),
+  pub tenders: store.Table<Text, Tender, store.InMemory, TenderIndexes> = store.Table(),
   // Terms are large, and a change writes the whole of a row, so they're kept apart from the tender.
   pub terms: store.Table<Text, Terms> = store.Table(),
   // By tender and by the contractor's id.
   pub bids: store.Table<(Text, Text), Private<Bid>> = store.Table(),
+  // What each bid's plan was found to cause, under the bid's key.
+  pub disruptions: store.Table<(Text, Text), Disruption> = store.Table(),
 }
 
 pub State is store.Tables
@@ -47,7 +68,7 @@ pub State is saved_state.Stored {
 
   fn rules(before: State, after: State, edit tx: Tx) {
     // A new table won't compile until it's listed here.
-    State { contractors: _, tenders: _, terms: _, bids: _ } = after
+    State { contractors: _, tenders: _, terms: _, bids: _, disruptions: _ } = after
 
     tx.guard_rule("only the division approves or publishes", is_by_division(before, after, tx))
 
@@ -62,6 +83,18 @@ pub State is saved_state.Stored {
 
     complete = tx.keeps_rule("every bid does the required work", bids_do_the_work(before, after))
     proved require complete
+
+    in_order =
+      tx.keeps_rule("a tender closes once, on time", stages_are_in_order(before, after, tx))
+    proved require in_order
+
+    final = tx.keeps_rule(
+      "a bid is judged once",
+      after.disruptions.all_old_rows(before.disruptions, _ => false),
+    )
+    proved require final
+
+    tx.guard_rule("a ranking has every bid, as it was judged", rankings_are_true(before, after))
   }
 }
 
@@ -84,7 +117,9 @@ fn bids_are_own(before: State, after: State, tx: Tx) -> Bool {
 
 fn bids_are_in_time(before: State, after: State, tx: Tx) -> Bool {
   after.bids.all_changes(before.bids, ((id, _), _, _) => {
-    before.tenders.get(id) is some(tender) and tx.now < tender.closes_at
+    before.tenders.get(id) is some(tender)
+      and tender.stage is :bidding
+      and tx.now < tender.closes_at
   })
 }
 
@@ -94,5 +129,29 @@ fn bids_do_the_work(before: State, after: State) -> Bool {
     sealed.read(private_rows.read_as(sealed.owner)) is some(bid)
       and after.terms.get(id) is some(published)
       and plans.omitted_job(published, bid.closures) is none
+  })
+}
+
+fn stages_are_in_order(before: State, after: State, tx: Tx) -> Bool {
+  after.tenders.all_changes(before.tenders, (_, old_row, new_row) => {
+    tender = new_row else return false
+    was = old_row else return tender.stage is :bidding
+    was.closes_at == tender.closes_at and match (was.stage, tender.stage) {
+      (:bidding, :judging(_)) => tx.now >= was.closes_at
+      (:judging(_), :judging(_) | :ranked(_)) => true
+      (old_stage, new_stage) => old_stage == new_stage
+    }
+  })
+}
+
+fn rankings_are_true(before: State, after: State) -> Bool {
+  after.tenders.all_changes(before.tenders, (id, _, tender) => {
+    some(:ranked(scores)) = tender?.stage else return true
+    scores.map(score => (id, score.bidder)).sorted() == after.bids.all().under(id).keys()
+      and scores.all(score => {
+        sealed = after.bids.get((id, score.bidder)) else return false
+        sealed.read(private_rows.read_as(sealed.owner))?.price == score.price
+          and after.disruptions.read((id, score.bidder), it => it.charge) == score.disruption
+      })
   })
 }

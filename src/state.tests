@@ -74,3 +74,58 @@ test "every bid does the required work" {
   expect broken_rule(published(), "ann", early, state => seal(edit state, "ann", 119))
     .contains("work")
 }
+
+fn move_to(edit state: State, stage: Stage) {
+  _ = state.tenders.update("t", tender => { tender.stage = stage })
+}
+
+fn judged() -> State {
+  var state = with_bid()
+  move_to(edit state, :judging(1))
+  state.disruptions.put(("t", "ann"), Disruption.caused_by(samples.terms(), []))
+  state
+}
+
+const anns_score = Score {
+  bidder: "ann",
+  contractor: "ann",
+  price: 100,
+  disruption: 0,
+  sealed_at: early,
+}
+
+fn ranked() -> State {
+  var state = judged()
+  move_to(edit state, :ranked([anns_score]))
+  state
+}
+
+fn broken_by_move(before: State, now: Moment, stage: Stage) -> Text {
+  broken_rule(before, "", now, state => move_to(edit state, stage))
+}
+
+test "a tender closes once, on time" {
+  expect broken_by_move(with_bid(), closes_at, :judging(0)) == ""
+  expect broken_by_move(with_bid(), early, :judging(0)).contains("on time")
+  expect broken_by_move(judged(), early, :bidding).contains("on time")
+  expect broken_by_move(ranked(), closes_at, :judging(0)).contains("on time")
+
+  extended = Tender { title: "Rails", closes_at: closes_at + 1h }
+  expect broken_rule(with_bid(), "division", early, state => state.tenders.put("t", extended))
+    .contains("on time")
+}
+
+test "a bid is judged once" {
+  expect broken_rule(judged(), "", closes_at, state => state.disruptions.clear())
+    .contains("judged once")
+}
+
+test "a ranking has every bid, as it was judged" {
+  expect broken_by_move(judged(), closes_at, :ranked([anns_score])) == ""
+  expect broken_by_move(judged(), closes_at, :ranked([])).contains("ranking")
+  expect broken_by_move(judged(), closes_at, :ranked([anns_score, anns_score])).contains("ranking")
+  expect broken_by_move(judged(), closes_at, :ranked([Score { ..anns_score, price: 99 }]))
+    .contains("ranking")
+  expect broken_by_move(judged(), closes_at, :ranked([Score { ..anns_score, disruption: 1 }]))
+    .contains("ranking")
+}

@@ -18,10 +18,16 @@ pub fn add_routes(edit router: http.Router<Text>) {
   router.read("GET /tenders/:id/terms", show_terms)
 }
 
-data TenderView is Json { id: Text, title: Text, closes_at: Moment }
+data TenderView is Json { id: Text, title: Text, closes_at: Moment, stage: Text }
 
 fn view(id: Str, tender: Tender) -> TenderView {
-  TenderView { id, title: tender.title, closes_at: tender.closes_at }
+  stage = match tender.stage {
+    :bidding => "bidding"
+    :judging(_) => "judging"
+    :ranked(_) => "ranked"
+  }
+
+  TenderView { id, title: tender.title, closes_at: tender.closes_at, stage }
 }
 
 data NewTender is Json { title: Title, closes_at: Moment, terms: Terms }

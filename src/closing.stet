@@ -1,0 +1,54 @@
+// What happens when a tender closes: each bid is opened and judged, and then they're ranked.
+import server/http
+import server/jobs
+import server/saved_state { Tx }
+import ./access
+import ./disruption { Disruption }
+import ./ranking { rank, Score }
+import ./state { Bid, database, State }
+
+pub fn add_job(edit router: http.Router<Text>) {
+  router.background(
+    () => jobs.when_due(database, state => state.tenders.times(it => it.closing), advance)
+  )
+}
+
+// Takes a tender one step on. Each bid is judged in a change of its own, so that other writers
+// wait for only one run of the timetable, and a restart carries on where it left off.
+fn advance(edit state: State, edit tx: Tx, id: Str) {
+  var tender = state.tenders.get(id) else panic("a tender that's due is there")
+  match tender.stage {
+    :bidding => {
+      if tx.now < tender.closes_at { panic("a tender isn't due before it closes") }
+      tender.stage = :judging(0)
+    }
+    :judging(judged) => {
+      bidders = state.bids.all().under(id).keys().map(((_, bidder)) => bidder)
+      if bidders.get(judged) is some(bidder) {
+        judge(edit state, id, bidder)
+        tender.stage = :judging(judged + 1)
+      } else {
+        tender.stage = :ranked(rank(bidders.map(bidder => score(state, id, bidder))))
+      }
+    }
+    :ranked(_) => panic("a ranked tender isn't due")
+  }
+
+  state.tenders.put(id, tender)
+}
+
+fn judge(edit state: State, id: Str, bidder: Str) {
+  plan = opened(state, id, bidder).closures
+  state.disruptions.insert((id, bidder), Disruption.caused_by(state.terms_of(id), plan))
+}
+
+fn score(state: State, id: Str, bidder: Str) -> Score {
+  Bid { contractor, price, sealed_at, .. } = opened(state, id, bidder)
+  disruption =
+    state.disruptions.read((id, bidder), it => it.charge) else panic("every bid is judged")
+  Score { bidder, contractor, price, disruption, sealed_at }
+}
+
+fn opened(state: State, id: Str, bidder: Str) -> Bid {
+  access.opened_bid(state, id, bidder) else panic("the bids are open while they're judged")
+}
