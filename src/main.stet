@@ -15,6 +15,7 @@ import ./access
 import ./bids
 import ./closing
 import ./contractors
+import ./results
 import ./state { database, division_role }
 import ./tenders
 
@@ -26,6 +27,7 @@ fn add_routes(edit router: http.Router<Text>) {
   contractors.add_routes(edit router)
   tenders.add_routes(edit router)
   bids.add_routes(edit router)
+  results.add_routes(edit router)
   closing.add_job(edit router)
   router.health("/healthz", () => true)
 }

@@ -1,6 +1,8 @@
 // These tests run the real server on a simulated network, disk and clock, which starts at 09:00 on
 // 2027-03-01.
 import json
+import sim
+import tasks
 import server/scenarios {
   Reply, TestClient, anonymous, as_user, becomes_true, kill, move_clock, start, wait,
 }
@@ -169,5 +171,110 @@ test "a tender closes by itself, and stays closed if the clock goes back" {
 
     move_clock(-30m)
     expect bid(ann, tender, 800, at_night).status() == 409
+  })
+}
+
+// Goes to the tender's closing time, and waits until it's ranked.
+fn close(client: TestClient, tender: Str) {
+  move_clock(1h)
+  wait_for_ranking(client, tender)
+}
+
+// Returns a tender on which each lower price comes with more disruption, and then Ann, Bo and Cy.
+fn tender_with_bids(division: TestClient) -> (Text, List<TestClient>) {
+  (tender, clients) =
+    (publish(division), ["ann", "bo", "cy"].map(name => contractor(division, name)))
+  expect bid(clients[0], tender, 9900, in_the_peak).status() == 200
+  expect bid(clients[1], tender, 10_000, at_night).status() == 200
+  expect bid(clients[2], tender, 5000, [closed("AB1", 0, 511), closed("AB2", 0, 511)]).status()
+    == 200
+  (tender, clients)
+}
+
+const expected_ranking = `{"winner":"bo","ranking":[`
+  + `{"rank":1,"contractor":"bo","price":10000.00,"disruption":0.00,"total":10000.00},`
+  + `{"rank":2,"contractor":"ann","price":9900.00,"disruption":143.50,"total":10043.50},`
+  + `{"rank":3,"contractor":"cy","price":5000.00,"disruption":5533.00,"total":10533.00}]}`
+
+test "the dearest repair wins if it's the cheapest with passengers counted" {
+  with_server(() => {
+    division = log_in("division")
+    (tender, clients) = tender_with_bids(division)
+    expect division.get("{tender}/ranking").status() == 409
+    expect division.get("{tender}/ranking/1").status() == 409
+
+    close(division, tender)
+    expect division.get("{tender}/ranking").body == expected_ranking
+    expect clients[0].get("{tender}/ranking/3").json_at("disruption")
+      == `{"delays":[{"train":"L2","minutes":26,"charge":533.00}],`
+        + `"cancellations":[{"train":"X1","at":"Ash","charge":5000.00}],"charge":5533.00}`
+    expect division.get("{tender}/ranking/{each(0, 4)}").status() == 404
+  })
+}
+
+test "a tender with no bids has no winner, whatever was bid on another" {
+  with_server(() => {
+    division = log_in("division")
+    (empty, _) = (publish(division), tender_with_bids(division))
+    close(division, empty)
+    expect division.get("{empty}/ranking").body == `{"winner":null,"ranking":[]}`
+  })
+}
+
+// This runs many times, with a crash, a power loss or a bad disk at each write in turn.
+test "whatever fails during closing, the ranking is the same" {
+  set_time_limit(2m)
+  with_server(() => {
+    division = log_in("division")
+    (tender, _) = tender_with_bids(division)
+    simulate(() => {
+      move_clock(1h)
+      wait(5s)
+    })
+
+    expect becomes_true(2m, () => division.get("{tender}/ranking").body == expected_ranking)
+  })
+}
+
+test "of bids that race each other and the closing, just the accepted ones are ranked" {
+  set_time_limit(2m)
+  with_server(() => {
+    division = log_in("division")
+    (tender, clients) =
+      (publish(division), ["ann", "bo", "cy"].map(name => contractor(division, name)))
+    (replies, _) = simulate(
+      only: [],
+      () => tasks.all(
+        () => tasks.map_index(3, i => {
+          wait(1ms * Sim.below(4))
+          bid(clients[i], tender, 900, at_night)
+        }),
+        () => {
+          wait(2ms)
+          move_clock(1h)
+        },
+      ),
+    )
+
+    wait_for_ranking(division, tender)
+    ranking = division.get("{tender}/ranking")
+    for i, name in ["ann", "bo", "cy"] {
+      expect replies[i].status() == if ranking.contains(`"` + name + `"`) { 200 } else { 409 }
+    }
+  })
+}
+
+test "whatever fails, a bid that was acknowledged is ranked" {
+  set_time_limit(2m)
+  with_server(() => {
+    division = log_in("division")
+    (tender, clients) = (publish(division), ["ann", "bo"].map(name => contractor(division, name)))
+    replies = simulate(() => tasks.map_index(2, i => bid(clients[i], tender, 900, at_night)))
+    close(division, tender)
+    for i, name in ["ann", "bo"] {
+      if replies[i].end is :status(200) {
+        expect division.get("{tender}/ranking").contains(`"` + name + `"`)
+      }
+    }
   })
 }

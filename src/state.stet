@@ -63,6 +63,12 @@ pub fn State.check_open(self, id: Str, now: Moment) {
   }
 }
 
+pub fn State.ranking(self, id: Str) -> List<Score> {
+  :ranked(scores) = error.found(@tenders.get(id)).stage
+    else fail error.conflict("this tender has no ranking", code: "not_ranked")
+  scores
+}
+
 pub State is saved_state.Stored {
   keeps_members = true
 
