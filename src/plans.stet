@@ -44,7 +44,7 @@ pub fn check_closures(terms: Terms, closures: Closures) {
   }
 }
 
-fn overlap(a: Closure, b: Closure) -> Bool {
+pub fn overlap(a: Closure, b: Closure) -> Bool {
   a.from < b.until and b.from < a.until and a.track == b.track
 }
 

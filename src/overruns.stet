@@ -1,0 +1,69 @@
+// What the winner owes for having tracks closed outside its plan.
+import ./disruption { Disruption }
+import ./money { Money }
+import ./plans { Closure, overlap }
+import ./terms { Minute, Terms }
+
+pub data Bill {
+  overruns: List<Closure>,
+  fee: Money,
+  disruption: Disruption,  // from the plan and its overruns together
+  extra_disruption: Money,
+}
+
+pub fn Bill.total(self) -> Money { @fee + @extra_disruption }
+
+spec fn is_within(part: Closure, whole: Closure) -> Bool {
+  part.track == whole.track and whole.from <= part.from and part.until <= whole.until
+}
+
+spec fn is_unbooked(part: Closure, plan: [Closure]) -> Bool {
+  every booked in plan {
+    booked.track != part.track or booked.until <= part.from or part.until <= booked.from
+  }
+}
+
+// Bills a winner whose `plan` was judged to cause `planned`, and who really closed `actual`. The
+// whole plan is run again with the overruns, so handing a track back early earns no credit.
+pub fn bill_for(terms: Terms, plan: [Closure], planned: Disruption, actual: [Closure]) -> Bill {
+  // No minute is billed that the plan booked, or that wasn't reported.
+  claim every overrun in result.overruns {
+    is_unbooked(overrun, plan) and any closure in actual { is_within(overrun, closure) }
+  }
+
+  claim result.fee == terms.overrun_fee * result.overruns.sum(it => it.until - it.from)
+  claim result.extra_disruption == max(result.disruption.charge - planned.charge, 0)
+
+  // The division never pays for an overrun, and a winner with none pays nothing.
+  claim result.total() >= 0
+  claim if result.overruns.is_empty() { result.total() == 0 }
+
+  overruns = actual.flat_map(closure => unbooked_parts(closure, plan))
+  disruption = if overruns.is_empty() {
+    planned
+  } else {
+    Disruption.caused_by(terms, plan + overruns)
+  }
+
+  // A longer closure can happen to put trains in a cheaper order.
+  extra_disruption = max(disruption.charge - planned.charge, 0)
+  fee = terms.overrun_fee * overruns.sum(it => it.minutes())
+  Bill { overruns, fee, disruption, extra_disruption }
+}
+
+fn unbooked_parts(closure: Closure, plan: [Closure]) -> List<Closure> {
+  claim every part in result { is_within(part, closure) and is_unbooked(part, plan) }
+
+  var parts = List<Closure>(), from = closure.from
+  bookings = plan.filter(it => overlap(it, closure)).sorted_by(it => it.from)
+  for at, booked in bookings {
+    invariant closure.from <= from and every i in 0..at { bookings[i].until <= from }
+    invariant every part in parts { is_within(part, closure) and is_unbooked(part, plan) }
+
+    if from < booked.from { parts.push(Closure { ..closure, from, until: booked.from }) }
+    from = max(from, booked.until)
+  }
+
+  if from < closure.until { parts.push(Closure { ..closure, from }) }
+  parts
+}

@@ -1,0 +1,70 @@
+import ./samples { closed }
+import ./terms { Leg }
+
+fn bill(plan: [Closure], actual: [Closure], terms: Terms = samples.terms()) -> Bill {
+  bill_for(terms, plan, Disruption.caused_by(terms, plan), actual)
+}
+
+test "a winner who keeps within its plan pays nothing" {
+  plan = [closed("AB1", 420, 480), closed("AB1", 480, 540)]
+  expect bill(plan, each(plan, [], [closed("AB1", 430, 530)])).total() == 0
+}
+
+test "an overrun costs the fee, and whatever it adds to the disruption" {
+  plan = [closed("AB1", 360, 480)]
+  expect bill(plan, [closed("AB1", 359, 480)]).total() == 10
+
+  late = bill(plan, [closed("AB1", 360, 495)])
+  expect late.overruns == [closed("AB1", 480, 495)]
+  expect late.fee == 150 and late.extra_disruption == 143.50 and late.total() == 293.50
+}
+
+test "the disruption that the bid was ranked on isn't charged again" {
+  expect bill([closed("AB1", 420, 540)], [closed("AB1", 420, 545)]).total() == 50
+}
+
+test "an early finish doesn't pay for an overrun elsewhere" {
+  plan = [closed("AB1", 420, 540)]
+  moved = bill(plan, [closed("BC1", 470, 480), closed("BC2", 470, 480)])
+  expect moved.fee == 200 and moved.extra_disruption == 61.50
+}
+
+test "an overrun that happens to help the trains still costs its fee" {
+  // L2 takes the one track at 479, and holds up the express, unless the overrun cancels L2 first.
+  var terms = samples.terms()
+  terms.timetable[1].legs = [Leg { departs: 400, arrives: 410 }, Leg { departs: 479, arrives: 500 }]
+  plan = [closed("AB1", 420, 540)]
+  lucky = bill(plan, plan + [closed("BC1", 400, 440), closed("BC2", 400, 440)], terms)
+  expect lucky.disruption.charge < Disruption.caused_by(terms, plan).charge
+  expect lucky.total() == 800
+}
+
+type Small = Int where 0 <= it <= 12
+
+fn closures(spans: [(Bool, Small, Small)]) -> List<Closure> {
+  spans.map(
+    ((is_first, from, more)) => closed(if is_first { "AB1" } else { "AB2" }, from, from + more + 1)
+  )
+}
+
+test "each minute outside the plan is charged once" (
+  booked: List<(Bool, Small, Small)>,
+  used: List<(Bool, Small, Small)>,
+) {
+  var actual = List<Closure>()
+  for closure in closures(used) {
+    if not actual.any(it => overlap(it, closure)) { actual.push(closure) }
+  }
+
+  plan = closures(booked)
+  var minutes = 0
+  for closure in actual {
+    for minute in closure.from..closure.until {
+      if not plan.any(it => it.track == closure.track and it.from <= minute < it.until) {
+        minutes += 1
+      }
+    }
+  }
+
+  expect bill(plan, actual).fee == Money(10) * minutes
+}
