@@ -1,7 +1,7 @@
-// Who may look inside a bid. Handlers can only do so through these functions.
+// Who may look inside a bid or a bill. Handlers can only do so through these functions.
 import server/http { SignedIn }
 import server/private_rows
-import ./state { Bid, State }
+import ./state { Bid, division_role, Report, State }
 
 pub fn own_bid(state: State, caller: SignedIn<Text>, tender_id: Str) -> Bid? {
   claim if result is not none { state.bids.row((tender_id, caller.id))?.owner == caller.id }
@@ -19,4 +19,15 @@ pub fn opened_bid(state: State, tender_id: Str, bidder: Str) -> Bid? {
   if (try state.tenders.get(tender_id)).stage is not :judging(_) | :ranked(_) { return none }
   stored = try state.bids.get((tender_id, bidder))
   stored.read(private_rows.read_as(bidder))
+}
+
+// A bill is between the division and the winner.
+pub fn report(state: State, caller: SignedIn<Text>, tender_id: Str) -> Report? {
+  claim if result is not none {
+    caller.role >= division_role or state.reports.row(tender_id)?.owner == caller.id
+  }
+
+  stored = try state.reports.get(tender_id)
+  reader = if caller.role >= division_role { stored.owner } else { caller.id }
+  stored.read(private_rows.read_as(reader))
 }

@@ -13,14 +13,20 @@ import server/saved_state
 import ./accounts
 import ./access
 import ./bids
+import ./bills
 import ./closing
 import ./contractors
 import ./results
 import ./state { database, division_role }
 import ./tenders
 
-// Nothing else can look inside a bid, whichever route is added later.
-claim never uses private_rows.read_as except [access.own_bid, access.opened_bid, state.State.rules]
+// Nothing else can look inside a bid or a bill, whichever route is added later.
+claim never uses private_rows.read_as except [
+  access.own_bid,
+  access.opened_bid,
+  access.report,
+  state.State.rules,
+]
 
 fn add_routes(edit router: http.Router<Text>) {
   accounts.add_routes(edit router)
@@ -28,6 +34,7 @@ fn add_routes(edit router: http.Router<Text>) {
   tenders.add_routes(edit router)
   bids.add_routes(edit router)
   results.add_routes(edit router)
+  bills.add_routes(edit router)
   closing.add_job(edit router)
   router.health("/healthz", () => true)
 }

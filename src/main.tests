@@ -278,3 +278,50 @@ test "whatever fails, a bid that was acknowledged is ranked" {
     }
   })
 }
+
+fn report(client: TestClient, tender: Str, closures: [Closure]) -> Reply {
+  client.put("{tender}/actual", json.object().put("closures", closures).finish())
+}
+
+test "the winner is billed for its overruns, and a new report replaces the bill" {
+  with_server(() => {
+    division = log_in("division")
+    (tender, clients) = tender_with_bids(division)
+    (ann, bo) = (clients[0], clients[1])
+    close(division, tender)
+    expect bo.get("{tender}/bill").status() == 404
+
+    // Bo planned to be done at 120, and ran on into the peak.
+    for _ in 0..2 {
+      expect report(division, tender, [closed("AB1", 0, 495)]).status() == 200
+    }
+
+    bill = bo.get("{tender}/bill")
+    expect bill.text_at("contractor") == "bo"
+    expect bill.json_at("overruns") == `[{"track":"AB1","from":120,"until":495}]`
+    expect bill.json_at("fee") == "3750.00" and bill.json_at("extra_disruption") == "143.50"
+    expect bill.json_at("total") == "3893.50"
+    expect division.get("{tender}/bill").body == bill.body
+    expect ann.get("{tender}/bill").status() == 404
+
+    expect report(division, tender, at_night).json_at("total") == "0.00"
+    expect bo.get("{tender}/bill").json_at("total") == "0.00"
+    expect bo.get("{tender}/ranking").body == expected_ranking
+  })
+}
+
+test "a report needs the division, a winner, and closures that could have happened" {
+  with_server(() => {
+    division = log_in("division")
+    (empty, (tender, clients)) = (publish(division), tender_with_bids(division))
+    expect report(division, tender, at_night).text_at("error") == "not_ranked"
+    close(division, tender)
+    expect report(division, empty, at_night).text_at("error") == "no_winner"
+    expect report(clients[1], tender, at_night).status() == 403
+    expect report(division, tender, at_night[..] + at_night).status() == 422
+    expect report(division, tender, [closed("XY1", 0, 9)]).status() == 422
+
+    // An overrun may go on after the window has ended.
+    expect report(division, tender, [closed("AB1", 1440, 1441)]).json_at("total") == "10.00"
+  })
+}

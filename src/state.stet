@@ -5,6 +5,7 @@ import server/saved_state { Tx }
 import server/store
 import ./disruption { Disruption }
 import ./money { Price }
+import ./overruns { Bill }
 import ./plans { Closures }
 import ./ranking { Score }
 import ./terms { Terms }
@@ -39,6 +40,9 @@ pub data Contractor { name: Text }
 
 pub data Bid { contractor: Text, price: Price, closures: Closures, sealed_at: Moment }
 
+// The closures that the division says really happened, and what the winner owes for them.
+pub data Report { closures: Closures, reported_at: Moment, bill: Bill }
+
 pub type State {
   // Those whom the division has approved, by their account's id.
   pub contractors: store.Table<Text, Contractor> = store.Table(),
@@ -49,6 +53,8 @@ pub type State {
   pub bids: store.Table<(Text, Text), Private<Bid>> = store.Table(),
   // What each bid's plan was found to cause, under the bid's key.
   pub disruptions: store.Table<(Text, Text), Disruption> = store.Table(),
+  // By tender. The owner of each is the contractor who is billed.
+  pub reports: store.Table<Text, Private<Report>> = store.Table(),
 }
 
 pub State is store.Tables
@@ -74,9 +80,12 @@ pub State is saved_state.Stored {
 
   fn rules(before: State, after: State, edit tx: Tx) {
     // A new table won't compile until it's listed here.
-    State { contractors: _, tenders: _, terms: _, bids: _, disruptions: _ } = after
+    State { contractors: _, tenders: _, terms: _, bids: _, disruptions: _, reports: _ } = after
 
-    tx.guard_rule("only the division approves or publishes", is_by_division(before, after, tx))
+    tx.guard_rule(
+      "only the division approves, publishes or bills",
+      is_by_division(before, after, tx),
+    )
 
     frozen = tx.keeps_rule("published terms never change", terms_are_frozen(before, after))
     proved require frozen
@@ -101,12 +110,16 @@ pub State is saved_state.Stored {
     proved require final
 
     tx.guard_rule("a ranking has every bid, as it was judged", rankings_are_true(before, after))
+
+    to_winner = tx.keeps_rule("only the winner is billed", bills_go_to_winners(before, after))
+    proved require to_winner
   }
 }
 
 fn is_by_division(before: State, after: State, tx: Tx) -> Bool {
   if tx.role >= division_role { return true }
   after.contractors.all_changes(before.contractors, (_, _, _) => false)
+    and after.reports.all_changes(before.reports, (_, _, _) => false)
     and after.tenders.all_changes(before.tenders, (_, was, _) => was is not none)
 }
 
@@ -159,5 +172,13 @@ fn rankings_are_true(before: State, after: State) -> Bool {
         sealed.read(private_rows.read_as(sealed.owner))?.price == score.price
           and after.disruptions.read((id, score.bidder), it => it.charge) == score.disruption
       })
+  })
+}
+
+fn bills_go_to_winners(before: State, after: State) -> Bool {
+  after.reports.all_changes(before.reports, (id, _, report) => {
+    report is some(stored)
+      and after.tenders.get(id)?.stage is some(:ranked(scores))
+      and scores.first()?.bidder == stored.owner
   })
 }

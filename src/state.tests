@@ -129,3 +129,23 @@ test "a ranking has every bid, as it was judged" {
   expect broken_by_move(judged(), closes_at, :ranked([Score { ..anns_score, disruption: 1 }]))
     .contains("ranking")
 }
+
+fn bill(edit state: State, contractor: Str) {
+  terms = samples.terms()
+  nothing = overruns.bill_for(terms, [], Disruption.caused_by(terms, []), [])
+  state.reports.put("t", Private(contractor, Report {
+    closures: [],
+    reported_at: closes_at,
+    bill: nothing,
+  }))
+}
+
+test "only the winner is billed, and only by the division" {
+  expect broken_rule(ranked(), "division", closes_at, state => bill(edit state, "ann")) == ""
+  expect broken_rule(ranked(), "division", closes_at, state => bill(edit state, "bo"))
+    .contains("winner")
+  expect broken_rule(judged(), "division", closes_at, state => bill(edit state, "ann"))
+    .contains("winner")
+  expect broken_rule(ranked(), "ann", closes_at, state => bill(edit state, "ann"))
+    .contains("division")
+}
