@@ -19,6 +19,7 @@ import ./contractors
 import ./results
 import ./state { database, division_role }
 import ./tenders
+import ./trials
 
 // Nothing else can look inside a bid or a bill, whichever route is added later.
 claim never uses private_rows.read_as except [
@@ -32,6 +33,7 @@ fn add_routes(edit router: http.Router<Text>) {
   accounts.add_routes(edit router)
   contractors.add_routes(edit router)
   tenders.add_routes(edit router)
+  trials.add_routes(edit router)
   bids.add_routes(edit router)
   results.add_routes(edit router)
   bills.add_routes(edit router)

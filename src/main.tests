@@ -143,6 +143,7 @@ test "a bid needs approval and all of the work, and a refused one leaves the las
 // This runs in two worlds, and Ann bids in only one. Then the others try every route, and the test
 // fails if they're sent anything different.
 test "before closing, not even the division can tell that Ann has bid" {
+  set_time_limit(5m)
   two_worlds.run(with_server, worlds => {
     division = log_in("division")
     (ann, bo, tender) = (contractor(division, "ann"), contractor(division, "bo"), publish(division))
@@ -152,6 +153,11 @@ test "before closing, not even the division can tell that Ann has bid" {
       outsiders: [bo, division, anonymous()],
       () => bid(ann, tender, 900, at_night),
     )
+
+    for outsider in [bo, division] {
+      _ = trial(outsider, tender, at_night)
+      _ = report(outsider, tender, at_night)
+    }
   })
 }
 
@@ -323,5 +329,25 @@ test "a report needs the division, a winner, and closures that could have happen
 
     // An overrun may go on after the window has ended.
     expect report(division, tender, [closed("AB1", 1440, 1441)]).json_at("total") == "10.00"
+  })
+}
+
+fn trial(client: TestClient, tender: Str, closures: [Closure]) -> Reply {
+  client.post("{tender}/trial", json.object().put("closures", closures).finish())
+}
+
+test "a trial shows each train's passage, and the disruption that a bid is later charged" {
+  with_server(() => {
+    division = log_in("division")
+    (tender, clients) = tender_with_bids(division)
+    tried = trial(clients[0], tender, in_the_peak)
+    expect tried.json_at("tracks.AB1") == "[]"
+    expect tried.json_at("tracks.AB2")
+      == `[{"train":"X1","direction":"outbound","enters":480,"leaves":490},`
+        + `{"train":"L2","direction":"inbound","enters":492,"leaves":507}]`
+    expect trial(clients[0], tender, [closed("XY1", 0, 9)]).status() == 422
+
+    close(division, tender)
+    expect division.get("{tender}/ranking/2").json_at("disruption") == tried.json_at("disruption")
   })
 }
