@@ -31,7 +31,7 @@ fn advance(edit state: State, edit tx: Tx, id: Str) {
         tender.stage = :ranked(rank(bidders.map(bidder => score(state, id, bidder))))
       }
     }
-    :ranked(_) => panic("a ranked tender isn't due")
+    :ranked(_) | :canceled => panic("a tender that has ended isn't due")
   }
 
   state.tenders.put(id, tender)

@@ -351,3 +351,18 @@ test "a trial shows each train's passage, and the disruption that a bid is later
     expect division.get("{tender}/ranking/2").json_at("disruption") == tried.json_at("disruption")
   })
 }
+
+test "a tender can be canceled until closing, and its bids are then never opened" {
+  with_server(() => {
+    division = log_in("division")
+    ((tender, clients), other) = (tender_with_bids(division), publish(division))
+    expect clients[0].post("{tender}/cancel", "").status() == 403
+    expect division.post("{tender}/cancel", "").status() == 204
+    expect bid(clients[0], tender, 900, at_night).status() == 409
+
+    close(division, other)
+    expect division.post("{other}/cancel", "").status() == 409
+    expect division.get(tender).text_at("stage") == "canceled"
+    expect division.get("{tender}/ranking/1").status() == 409
+  })
+}

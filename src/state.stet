@@ -16,7 +16,7 @@ pub const division_role = 1
 pub type Title = Text where 1 <= it.char_count() <= 200
 
 // `judging` counts the bids that have been judged so far, and `ranked` has the winner first.
-pub type Stage = bidding | judging(Size) | ranked(List<Score>)
+pub type Stage = bidding | judging(Size) | ranked(List<Score>) | canceled
 
 pub data Tender { title: Title, closes_at: Moment, stage: Stage = :bidding }
 
@@ -31,7 +31,7 @@ pub TenderIndexes is store.Indexes<Text, Tender> {
     match tender.stage {
       :bidding => @closing.add(tender.closes_at)
       :judging(judged) => @closing.add(tender.closes_at + 1ms * (judged + 1))
-      :ranked(_) => {}
+      :ranked(_) | :canceled => {}
     }
   }
 }
@@ -83,7 +83,7 @@ pub State is saved_state.Stored {
     State { contractors: _, tenders: _, terms: _, bids: _, disruptions: _, reports: _ } = after
 
     tx.guard_rule(
-      "only the division approves, publishes or bills",
+      "only the division approves, publishes, cancels or bills",
       is_by_division(before, after, tx),
     )
 
@@ -120,7 +120,10 @@ fn is_by_division(before: State, after: State, tx: Tx) -> Bool {
   if tx.role >= division_role { return true }
   after.contractors.all_changes(before.contractors, (_, _, _) => false)
     and after.reports.all_changes(before.reports, (_, _, _) => false)
-    and after.tenders.all_changes(before.tenders, (_, was, _) => was is not none)
+    and after.tenders.all_changes(
+      before.tenders,
+      (_, was, tender) => was is not none and tender?.stage is not some(:canceled),
+    )
 }
 
 fn terms_are_frozen(before: State, after: State) -> Bool {
@@ -157,6 +160,7 @@ fn stages_are_in_order(before: State, after: State, tx: Tx) -> Bool {
     was = old_row else return tender.stage is :bidding
     was.closes_at == tender.closes_at and match (was.stage, tender.stage) {
       (:bidding, :judging(_)) => tx.now >= was.closes_at
+      (:bidding, :canceled) => tx.now < was.closes_at
       (:judging(_), :judging(_) | :ranked(_)) => true
       (old_stage, new_stage) => old_stage == new_stage
     }

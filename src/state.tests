@@ -149,3 +149,11 @@ test "only the winner is billed, and only by the division" {
   expect broken_rule(ranked(), "ann", closes_at, state => bill(edit state, "ann"))
     .contains("division")
 }
+
+test "only the division cancels a tender, and only before closing" {
+  expect broken_rule(with_bid(), "division", early, state => move_to(edit state, :canceled)) == ""
+  expect broken_rule(with_bid(), "ann", early, state => move_to(edit state, :canceled))
+    .contains("division")
+  expect broken_rule(with_bid(), "division", closes_at, state => move_to(edit state, :canceled))
+    .contains("on time")
+}

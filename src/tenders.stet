@@ -1,4 +1,4 @@
-// The routes that publish and show tenders.
+// The routes that publish, show and cancel tenders.
 import error
 import json { Json }
 import server/http { Created, Reply, Request, Response, SignedIn, Staff }
@@ -16,6 +16,7 @@ pub fn add_routes(edit router: http.Router<Text>) {
   router.read("GET /tenders", list)
   router.read("GET /tenders/:id", show)
   router.read("GET /tenders/:id/terms", show_terms)
+  router.write("POST /tenders/:id/cancel", cancel)
 }
 
 data TenderView is Json { id: Text, title: Text, closes_at: Moment, stage: Text }
@@ -25,6 +26,7 @@ fn view(id: Str, tender: Tender) -> TenderView {
     :bidding => "bidding"
     :judging(_) => "judging"
     :ranked(_) => "ranked"
+    :canceled => "canceled"
   }
 
   TenderView { id, title: tender.title, closes_at: tender.closes_at, stage }
@@ -77,4 +79,13 @@ fn show(_: SignedIn<Text>, request: Request, id: Str) -> TenderView {
 
 fn show_terms(_: SignedIn<Text>, request: Request, id: Str) -> Terms {
   database.read(request, state => error.found(state.terms.get(id)))
+}
+
+// Terms can't be corrected, so this is the way out of a mistake. The bids stay sealed for good.
+fn cancel(division: Staff<Text>, request: Request, id: Str) -> Response {
+  database.write(request, division, (state, tx) => {
+    state.check_open(id, tx.now)
+    _ = state.tenders.update(id, tender => { tender.stage = :canceled })
+    http.empty(204)
+  })
 }
