@@ -3,8 +3,10 @@
 import json
 import sim
 import tasks
+import server/access_test { Customer }
+import server/request_search
 import server/scenarios {
-  Reply, TestClient, anonymous, as_user, becomes_true, kill, move_clock, start, wait,
+  Reply, TestClient, anonymous, as_user, becomes_true, checkpoint, kill, move_clock, start, wait,
 }
 import server/two_worlds
 import ./money { Money }
@@ -365,4 +367,49 @@ test "a tender can be canceled until closing, and its bids are then never opened
     expect division.get(tender).text_at("stage") == "canceled"
     expect division.get("{tender}/ranking/1").status() == 409
   })
+}
+
+fn publish_closing_in(division: TestClient, delay: Duration) -> Text {
+  closes_at = Moment.from_ms(checkpoint().at) + delay
+  "/tenders/{division.post("/tenders", tender_json("{closes_at}")).text_at("id")}"
+}
+
+// A contractor who has won one tender and been billed for it, and has a sealed bid on another. The
+// next two tests find each route by themselves, including any that's added later.
+fn set_up_customer(name: Str) -> Customer {
+  division = log_in("division")
+  (client, spare) = (contractor(division, name), log_in(name))
+  (won, open) = (publish_closing_in(division, 5s), publish_closing_in(division, 24h))
+  for tender in [won, open] { expect bid(client, tender, 900, at_night).status() == 200 }
+  _ = trial(client, open, at_night)
+  wait_for_ranking(client, won)
+  expect report(division, won, in_the_peak).status() == 200
+
+  Customer {
+    people: [client],
+    staff: [division],
+    staff_only: ["/contractors/*", "POST /tenders", "/tenders/:id/cancel", "/tenders/:id/actual"],
+    leavers: [(spare, spare.new_request("POST", "/logout", ""))],
+  }
+}
+
+test "each route keeps contractors apart" {
+  set_time_limit(5m)
+  access_test.run(with_server, set_up_customer, [
+    // What's published is for everyone.
+    :shared("GET /tenders"),
+    :shared("GET /tenders/:id"),
+    :shared("GET /tenders/:id/terms"),
+    :shared("POST /tenders/:id/trial"),
+    :shared("GET /tenders/:id/ranking/*"),
+    // Several contractors bid on one tender, and each reaches only its own bid by that id.
+    :shared_input("/tenders/:id/bid", "id"),
+  ])
+}
+
+// This sends thousands of generated requests, and fails if one breaks a rule in state.stet, causes
+// a panic or gets a 500.
+test "no sequence of requests breaks a rule" (seed: request_search.Seed) {
+  set_time_limit(5m)
+  request_search.run(with_server, seed, set_up_customer)
 }
