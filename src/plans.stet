@@ -1,6 +1,6 @@
 // A contractor's plan: which tracks it will close, and when.
 import json { Json }
-import ./terms { flaw, Job, Minute, Name, Terms }
+import ./terms { flaw, Job, max_closures, Minute, Name, Terms }
 
 // Trains may use the track up to `from`, and again at `until`.
 pub data Closure { track: Name, from: Minute, until: Minute }
@@ -8,7 +8,7 @@ pub data Closure { track: Name, from: Minute, until: Minute }
 
 pub Closure is Json
 
-pub type Closures = List<Closure> where it.size <= 1_000
+pub type Closures = List<Closure> where it.size <= max_closures
 
 pub fn Closure.minutes(self) -> Int { @until - @from }
 

@@ -32,6 +32,7 @@ pub type Line = List<Section> where 1 <= it.size <= 200
 pub type Timetable = List<Train> where it.size <= 10_000
 
 const max_legs = 100_000
+pub const max_closures = 1_000
 
 pub data Terms {
   starts_at: Moment,
@@ -150,6 +151,10 @@ fn Terms.check_timetable(self) {
 // A track has at most one job, so that no closure can count toward two.
 fn Terms.check_work(self) {
   if @work.is_empty() { fail flaw("work", "must have a job") }
+  if @work.size > max_closures {
+    fail flaw("work", "has more jobs than a plan may have closures")
+  }
+
   tracks = @tracks()
   var worked_on = Set<Name>()
   for at, job in @work {

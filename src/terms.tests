@@ -39,3 +39,13 @@ test "a route follows the line in either direction" {
   expect terms.route(terms.timetable[1]) is some(back) and back.section_of(1) == 0
   expect terms.route(Train { ..terms.timetable[0], to: "Ash", legs: [] }) is none
 }
+
+test "there is no more work than a plan can hold, and no more than 100,000 legs" {
+  terms = samples.terms()
+  expect Terms { ..terms, work: List.filled(1001, terms.work[0]) }.check() fails work
+    and error.field_of(work) == "work"
+
+  long = Train { ..terms.timetable[0], legs: List.filled(100_001, terms.timetable[0].legs[0]) }
+  expect Terms { ..terms, timetable: [long] }.check() fails legs
+    and error.field_of(legs) == "timetable"
+}
