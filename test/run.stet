@@ -1,16 +1,164 @@
-// Runs the built server, for what a simulation can't show: real sockets, files and sizes.
+// Takes the largest tender that the limits allow from publishing to billing, on the built server,
+// and kills the server on the way.
 import exec
+import json { Json }
 import settings
+import tasks
+import web
+
+const sections = 200
+const trains = 10_000
+const legs_per_train = 10
+const closures = 1_000
+const year = 366 * 24 * 60
+
+data Section is Json { from: Text, to: Text, tracks: List<Text> }
+data Leg is Json { departs: Int, arrives: Int }
+data Train is Json { name: Text, class: Text, from: Text, to: Text, legs: List<Leg> }
+data Job is Json { track: Text, minutes: Int = 1, shortest_closure: Int = 1 }
+data Closure is Json { track: Text, from: Int, until: Int }
+
+// Every name is as long as it may be, and they differ only at the end.
+fn name(kind: Str, number: Int) -> Text { "{kind}{number}".pad_start(64, '-') }
+
+fn train(number: Int) -> Train {
+  (a, b) = (name("station", 0), name("station", legs_per_train))
+  (from, to) = if number % 2 == 0 { (a, b) } else { (b, a) }
+  starts = 10_000 + 50 * number
+  legs = List.filled_by(legs_per_train, i => Leg {
+    departs: starts + 3 * i,
+    arrives: starts + 3 * i + 2,
+  })
+
+  Train { name: name("train", number), class: "express", from, to, legs }
+}
+
+fn largest_tender(closes_at: Moment) -> Text {
+  line = List.filled_by(sections, i => Section {
+    from: name("station", i),
+    to: name("station", i + 1),
+    tracks: List.filled_by(8, track => name("track", 8 * i + track)),
+  })
+
+  rate = json.object().put("per_minute", 10_000).put("cancellation", 100_000_000)
+  terms = json.object()
+    .put("starts_at", closes_at)
+    .put("line", line)
+    .put("timetable", List.filled_by(trains, i => train(i)))
+    .put("headway", 1)
+    .put("longest_wait", 1440)
+    .object("charges", json.object().object("express", rate))
+    .put("overrun_fee", 10_000)
+    .put("work", [Job { track: name("track", 0) }])
+    .object("window", json.object().put("from", 0).put("until", year))
+  json.object()
+    .put("title", "Everything")
+    .put("closes_at", closes_at)
+    .object("terms", terms)
+    .finish()
+}
+
+// These are all over before the first train, so that every train has to look past every one.
+fn early_closures(offset: Int) -> List<Closure> {
+  List.filled_by(closures, i => Closure {
+    track: name("track", 0),
+    from: 4 * i + offset,
+    until: 4 * i + offset + 1,
+  })
+}
+
+fn year_long_closures() -> List<Closure> {
+  List.filled_by(closures, i => Closure { track: name("track", i), from: 0, until: year })
+}
 
 // Starts the server, and waits until it says that it's ready.
 fn start() -> exec.Child {
   program = settings.program("PROGRAM") else panic("PROGRAM isn't set")
-  options = exec.Start { output: :pipe, error: :inherit, overrides: exec.any_environment() }
+  options = exec.Start {
+    output: :pipe,
+    error: :inherit,
+    overrides: exec.any_environment(),
+    settings: [
+      exec.EnvVar { name: "DIVISION_NAME", value: "division" },
+      exec.EnvVar { name: "DIVISION_PASSWORD", value: "a long password" },
+    ],
+  }
+
   :started(server) = exec.start(program, options) else panic("the server didn't start")
   if Exec.stream(server, :output)?.next() is none { panic("the server didn't start") }
   server
 }
 
+fn call(api: web.Client, method: Str, path: Url, body: Str = "") -> json.Doc {
+  began = Clock.monotonic()
+  request = web.Request { method, body: if body.is_empty() { :empty } else { :json(body) } }
+  reply = api.request(path, request)
+  Console.print("{method} {Str(path)}: {Clock.monotonic() - began}")
+  json.parse(if reply.body.is_empty() { "null".bytes } else { reply.body[..] })
+}
+
+fn sign_in(path: Url, user: Str) -> web.Client {
+  url = settings.url("URL") else panic("URL isn't set")
+  login = json.object().put("name", user).put("password", "a long password").finish()
+  token = call(web.Client { site: web.site(url) }, "POST", path, login).at("token").text()
+  web.Client { site: web.site(url), auth: web.bearer_from_secret(token, url) }
+}
+
+fn bid(api: web.Client, id: Str, price: Int, plan: [Closure]) {
+  _ = call(
+    api,
+    "PUT",
+    "/tenders/{id}/bid",
+    json.object().put("price", price).put("closures", plan).finish(),
+  )
+}
+
+fn check(what: Str, found: json.Node, expected: Str) {
+  if found.json() != expected { panic("{what} is {found.json()}, and not {expected}") }
+}
+
 fn main() {
-  if exec.stop(start(), :term, 10s) is not :exited(0) { panic("the server didn't stop cleanly") }
+  var server = start()
+  (division, ann, bo) =
+    (sign_in("/login", "division"), sign_in("/join", "ann"), sign_in("/join", "bo"))
+  _ = call(division, "PUT", "/contractors/ann")
+  _ = call(division, "PUT", "/contractors/bo")
+
+  id = call(division, "POST", "/tenders", largest_tender(Clock.now() + 15s)).at("id").text()
+  bid(ann, id, 1_000_000_000_000, early_closures(0))
+  bid(bo, id, 1, year_long_closures())
+
+  _ = exec.stop(server, :kill, 0s)
+  server = start()
+  _ = call(ann, "GET", "/tenders/{id}/terms")
+  _ = call(
+    ann,
+    "POST",
+    "/tenders/{id}/trial",
+    json.object().put("closures", early_closures(0)).finish(),
+  )
+
+  deadline = Clock.monotonic() + 60s
+  while call(ann, "GET", "/tenders/{id}").at("stage").text() != "ranked" {
+    if Clock.monotonic() > deadline { panic("the tender wasn't ranked") }
+    _ = tasks.sleep(1s)
+  }
+
+  check("the winner", call(ann, "GET", "/tenders/{id}/ranking").at("winner"), `"ann"`)
+  check("Bo's total", call(ann, "GET", "/tenders/{id}/ranking/2").at("total"), "1000000000001.00")
+
+  for (actual, total) in [
+    (early_closures(2), "10000000.00"),
+    (year_long_closures(), "6270390000000.00"),
+  ] {
+    _ = call(
+      division,
+      "PUT",
+      "/tenders/{id}/actual",
+      json.object().put("closures", actual).finish(),
+    )
+    check("the bill", call(ann, "GET", "/tenders/{id}/bill").at("total"), total)
+  }
+
+  if exec.stop(server, :term, 10s) is not :exited(0) { panic("the server didn't stop cleanly") }
 }
