@@ -7,7 +7,8 @@ SPEC.md is a short brief. These choices change who wins or what they pay, so the
 - **May a cancellation cost less than a delay?** Then blocking the line could beat keeping trains moving, so such charges are refused.
 - **What does an overrun cost?** A fee for each minute outside the plan, plus the extra disruption. Without the fee, an overrun past the end of the timetable would be free. Handing a track back early earns no credit.
 - **Who may bid?** Only contractors whom the division has approved. The best bid wins with no further step, so otherwise any stranger could win with a price of zero.
-- **Who says what really happened?** The division does. It may correct its report at any time, and there is no appeal.
+- **Who sees the bids after closing?** Anyone with an account sees every price and plan, so that the ranking can be checked.
+- **Who says what really happened?** The division does. It may correct its report at any time, and there is no appeal. A report isn't compared with today's date.
 
 ## Rules that must always hold
 1. Opposing trains are never on the same track at once in an evaluation, and no train is on a closed track.
@@ -17,3 +18,17 @@ SPEC.md is a short brief. These choices change who wins or what they pay, so the
 5. Nobody else sees my bid before closing, not even the division, and nobody changes it afterward.
 6. The lowest price plus disruption wins, and no bid is left out of the ranking.
 7. Only the winner pays for overruns, once, and only if a track was closed outside its plan.
+
+## Other rules
+- A timetable is refused unless every train runs on time with no track closed, so that no contractor pays for its conflicts.
+- A tender has to close no later than its window opens. It has at least one job, and at most one for each track.
+- A plan is rejected when it's sent, so it can be mended before closing. The contractor's earlier bid stands.
+- Two closures of one track can't overlap, in a plan or a report. Two that touch count separately toward `shortest_closure`.
+- A plan may close tracks that have no work, and pays for their disruption.
+- If tracks are equally soon, a train going the way that the line is listed takes the first, and an opposing one takes the last.
+- Stations hold any number of waiting trains. A train that will be canceled holds up no other while it waits.
+- Equal totals go to the plan that disrupts less, then to the bid that was sealed first, then by name. Replacing a bid seals it anew.
+- A contractor whose approval is revoked can't seal another bid, but those that it has sealed stand unless it withdraws them.
+- The bids on a canceled tender are never opened.
+- Any closure outside the plan is an overrun, including an early start or another track.
+- Accounts can't be deleted, since their bids are part of the record.
