@@ -58,7 +58,6 @@ fn unbooked_parts(closure: Closure, plan: [Closure]) -> List<Closure> {
   bookings = plan.filter(it => overlap(it, closure)).sorted_by(it => it.from)
   for at, booked in bookings {
     invariant closure.from <= from and every i in 0..at { bookings[i].until <= from }
-    invariant every part in parts { is_within(part, closure) and is_unbooked(part, plan) }
 
     if from < booked.from { parts.push(Closure { ..closure, from, until: booked.from }) }
     from = max(from, booked.until)

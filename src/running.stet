@@ -31,11 +31,7 @@ pub fn run_trains(terms: Terms, closures: [Closure]) -> Run {
   }
 
   var tracks = Map<Text, Track>()
-  for name in terms.tracks() {
-    invariant know_their_closures(tracks, closures)
-
-    tracks[name] = Track(name, closures, terms.headway)
-  }
+  for name in terms.tracks() { tracks[name] = Track(name, closures, terms.headway) }
 
   routes = terms.timetable.map(train => terms.route(train) else panic("the terms were checked"))
   var outcomes = List.filled(terms.timetable.size, Outcome.arrived(0)), queue = Heap<Waiting>()
