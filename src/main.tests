@@ -142,6 +142,27 @@ test "a bid needs approval and all of the work, and a refused one leaves the las
   })
 }
 
+test "a plan is refused if it's outside the window, off the line or offers a minute twice" {
+  with_server(() => {
+    division = log_in("division")
+    (ann, tender) = (contractor(division, "ann"), publish(division))
+    sealed = bid(ann, tender, 900, at_night)
+    unfair: List<(List<Closure>, Text)> = [
+      ([closed("AB1", 1321, 1441)], "closures[0]"),
+      ([closed("AB1", 0, 60), closed("AB1", 0, 60)], "closures[1]"),
+      ([closed("AB1", 0, 120), closed("XY1", 0, 9)], "closures[1].track"),
+    ]
+
+    for (plan, field) in unfair {
+      reply = bid(ann, tender, 800, plan)
+      expect reply.status() == 422 and reply.text_at("field") == field
+      expect ann.get("{tender}/bid").body == sealed.body
+    }
+
+    expect bid(ann, tender, 800, [closed("AB1", 1380, 1440), closed("AB1", 0, 60)]).status() == 200
+  })
+}
+
 // This runs in two worlds, and Ann bids in only one. Then the others try every route, and the test
 // fails if they're sent anything different.
 test "before closing, not even the division can tell that Ann has bid" {
@@ -217,6 +238,34 @@ test "the dearest repair wins if it's the cheapest with passengers counted" {
       == `{"delays":[{"train":"L2","minutes":26,"charge":533.00}],`
         + `"cancellations":[{"train":"X1","at":"Ash","charge":5000.00}],"charge":5533.00}`
     expect division.get("{tender}/ranking/{each(0, 4)}").status() == 404
+  })
+}
+
+// Returns the contractors' names, with the winner first.
+fn ranked_names(client: TestClient, tender: Str) -> Text {
+  ranking = client.get("{tender}/ranking")
+  List
+    .filled_by(ranking.int_at("ranking.size"), at => ranking.text_at("ranking.{at}.contractor"))
+    .join(" ")
+}
+
+test "a tie goes to less disruption and then the earlier seal, and a new bid is sealed anew" {
+  with_server(() => {
+    division = log_in("division")
+    (tender, clients) =
+      (publish(division), ["ann", "bo", "cy", "di"].map(name => contractor(division, name)))
+    expect bid(clients[3], tender, 756.50, in_the_peak).status() == 200
+
+    // Bo, Cy and Ann bid in that order, and then Bo sends the same bid again.
+    for at in [1, 2, 0, 1] {
+      wait(1s)
+      expect bid(clients[at], tender, 900, at_night).status() == 200
+    }
+
+    sealed_at = clients[1].get("{tender}/bid").text_at("sealed_at")
+    close(division, tender)
+    expect ranked_names(division, tender) == "cy ann bo di"
+    expect division.get("{tender}/ranking/3").text_at("sealed_at") == sealed_at
   })
 }
 
@@ -318,6 +367,23 @@ test "the winner is billed for its overruns, and a new report replaces the bill"
   })
 }
 
+test "a winner isn't billed again for the disruption that it was ranked on" {
+  with_server(() => {
+    division = log_in("division")
+    (ann, tender) = (contractor(division, "ann"), publish(division))
+    expect bid(ann, tender, 900, in_the_peak).status() == 200
+    close(division, tender)
+    expect report(division, tender, in_the_peak).json_at("total") == "0.00"
+    expect report(division, tender, [closed("AB1", 420, 545)]).json_at("total") == "50.00"
+
+    // With both tracks closed until 490, X1 is 10 minutes late and L2 is 17.
+    bill = report(division, tender, [closed("AB1", 420, 540), closed("AB2", 480, 490)])
+    expect bill.json_at("disruption.charge") == "1348.50"
+    expect bill.json_at("planned_disruption") == "143.50"
+    expect bill.json_at("extra_disruption") == "1205.00" and bill.json_at("total") == "1305.00"
+  })
+}
+
 test "a report needs the division, a winner, and closures that could have happened" {
   with_server(() => {
     division = log_in("division")
@@ -351,6 +417,42 @@ test "a trial shows each train's passage, and the disruption that a bid is later
 
     close(division, tender)
     expect division.get("{tender}/ranking/2").json_at("disruption") == tried.json_at("disruption")
+  })
+}
+
+test "each tender's own terms decide its bids, trials, ranking and bill" {
+  with_server(() => {
+    division = log_in("division")
+    ann = contractor(division, "ann")
+
+    // Each has its own work, rate and fee, and then the disruption and the bill that follow.
+    cases = [
+      (100, 10, 1, "70.00", "5.00"),
+      (110, 20, 2, "140.00", "10.00"),
+      (120, 30, 3, "210.00", "15.00"),
+    ]
+    paths = cases.map(((minutes, rate, fee, _, _)) => {
+      body = tender_json()
+        .replace(`"minutes": 120`, `"minutes": ` + "{minutes}")
+        .replace("20.50", "{rate}")
+        .replace(`"overrun_fee": 10`, `"overrun_fee": ` + "{fee}")
+      "/tenders/{division.post("/tenders", body).text_at("id")}"
+    })
+
+    for at, (minutes, _, _, charge, _) in cases {
+      plan = [closed("AB1", 540 - minutes, 540)]
+      expect bid(ann, paths[at], 900, [closed("AB1", 541 - minutes, 540)]).status() == 422
+      expect bid(ann, paths[at], 900, plan).status() == 200
+      expect trial(ann, paths[at], plan).json_at("disruption.charge") == charge
+    }
+
+    move_clock(1h)
+    for at, (minutes, _, _, charge, total) in cases {
+      wait_for_ranking(ann, paths[at])
+      expect ann.get("{paths[at]}/ranking").json_at("ranking.0.disruption") == charge
+      expect report(division, paths[at], [closed("AB1", 540 - minutes, 545)]).json_at("total")
+        == total
+    }
   })
 }
 
