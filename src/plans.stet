@@ -1,4 +1,6 @@
 // A contractor's plan: which tracks it will close, and when.
+part proofs/plans
+
 import json { Json }
 import ./terms { flaw, Job, max_closures, Minute, Name, Terms }
 
@@ -22,18 +24,36 @@ pub spec fn books_twice(closures: [Closure]) -> Bool {
   }
 }
 
-pub spec fn does_all_work(terms: Terms, plan: [Closure]) -> Bool {
+spec fn useful_minutes(job: Job, closure: Closure) -> Int {
+  length = closure.until - closure.from
+  if closure.track == job.track and length >= job.shortest_closure { length } else { 0 }
+}
+
+spec fn does_all_work(terms: Terms, plan: [Closure]) -> Bool {
   every job in terms.work {
-    plan.sum(closure => {
-      length = closure.until - closure.from
-      if closure.track == job.track and length >= job.shortest_closure { length } else { 0 }
-    }) >= job.minutes
+    plan.sum(closure => useful_minutes(job, closure)) >= job.minutes
   }
+}
+
+spec fn are_on_line(terms: Terms, closures: [Closure]) -> Bool {
+  every closure in closures {
+    any section in terms.line { section.tracks.has(closure.track) }
+  }
+}
+
+// The plans that a contractor may bid with.
+pub spec fn is_fair(terms: Terms, plan: [Closure]) -> Bool {
+  does_all_work(terms, plan)
+    and not books_twice(plan)
+    and are_on_line(terms, plan)
+    and every closure in plan {
+      terms.window.from <= closure.from and closure.until <= terms.window.until
+    }
 }
 
 // Fails unless the closures are of the line's tracks, and no two of one track overlap.
 pub fn check_closures(terms: Terms, closures: Closures) {
-  claim if succeeds { not books_twice(closures) }
+  claim succeeds == (are_on_line(terms, closures) and not books_twice(closures))
 
   tracks = terms.tracks()
   for at, closure in closures {
@@ -50,12 +70,7 @@ pub fn overlap(a: Closure, b: Closure) -> Bool {
 
 // Fails unless a contractor may bid with this plan.
 pub fn check_plan(terms: Terms, plan: Closures) {
-  claim if succeeds { does_all_work(terms, plan) and not books_twice(plan) }
-  claim if succeeds {
-    every closure in plan {
-      terms.window.from <= closure.from and closure.until <= terms.window.until
-    }
-  }
+  claim succeeds == is_fair(terms, plan)
 
   check_closures(terms, plan)
   for at, closure in plan {
@@ -74,8 +89,15 @@ pub fn check_plan(terms: Terms, plan: Closures) {
   }
 }
 
+pub fn is_acceptable(terms: Terms, plan: Closures) -> Bool {
+  claim result == is_fair(terms, plan)
+
+  check_plan(terms, plan) catch _ { return false }
+  true
+}
+
 // Returns the position of the first job that the plan leaves too little time for.
-pub fn omitted_job(terms: Terms, plan: Closures) -> Size? {
+fn omitted_job(terms: Terms, plan: Closures) -> Size? {
   claim (result is none) == does_all_work(terms, plan)
 
   terms.work.find_where(job => plan.sum(closure => minutes_toward(job, closure)) < job.minutes)
@@ -84,4 +106,17 @@ pub fn omitted_job(terms: Terms, plan: Closures) -> Size? {
 fn minutes_toward(job: Job, closure: Closure) -> Int {
   is_useful = closure.track == job.track and closure.minutes() >= job.shortest_closure
   if is_useful { closure.minutes() } else { 0 }
+}
+
+spec fn minutes_closed(track: Name, plan: [Closure], from: Int, until: Int) -> Int {
+  range_list(from, until)
+    .count(minute => plan.any(it => it.track == track and it.from <= minute < it.until))
+}
+
+// No job is left short. This counts the window's minutes one by one, so none can count twice.
+pub proof fn work_gets_its_time(terms: Terms, plan: [Closure], job: Job) {
+  require is_fair(terms, plan), terms.work.has(job)
+  claim minutes_closed(job.track, plan, terms.window.from, terms.window.until) >= job.minutes
+
+  closures_add_up(job, plan, terms.window.from, terms.window.until)
 }

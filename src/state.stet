@@ -96,8 +96,8 @@ pub State is saved_state.Stored {
     in_time = tx.keeps_rule("no bid changes after closing", bids_are_in_time(before, after, tx))
     proved require in_time
 
-    complete = tx.keeps_rule("every bid does the required work", bids_do_the_work(before, after))
-    proved require complete
+    fair = tx.keeps_rule("every bid has a fair plan for the work", plans_are_fair(before, after))
+    proved require fair
 
     in_order =
       tx.keeps_rule("a tender closes once, on time", stages_are_in_order(before, after, tx))
@@ -145,12 +145,12 @@ fn bids_are_in_time(before: State, after: State, tx: Tx) -> Bool {
   })
 }
 
-fn bids_do_the_work(before: State, after: State) -> Bool {
+fn plans_are_fair(before: State, after: State) -> Bool {
   after.bids.all_changes(before.bids, ((id, _), _, stored) => {
     sealed = stored else return true
     sealed.read(private_rows.read_as(sealed.owner)) is some(bid)
       and after.terms.get(id) is some(published)
-      and plans.omitted_job(published, bid.closures) is none
+      and plans.is_acceptable(published, bid.closures)
   })
 }
 

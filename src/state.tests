@@ -45,8 +45,7 @@ test "only the division approves a contractor" {
     .contains("approves")
 }
 
-fn seal(edit state: State, bidder: Str, minutes: Int = 120) {
-  closures = [closed("AB1", 0, minutes)]
+fn seal(edit state: State, bidder: Str, closures: Closures = [closed("AB1", 0, 120)]) {
   bid = Bid { contractor: bidder, price: 100, closures, sealed_at: early }
   state.bids.put(("t", bidder), Private(bidder, bid))
 }
@@ -70,8 +69,15 @@ test "no bid changes after closing" {
   expect broken_rule(with_bid(), "ann", closes_at, state => state.bids.clear()).contains("closing")
 }
 
-test "every bid does the required work" {
-  expect broken_rule(published(), "ann", early, state => seal(edit state, "ann", 119))
+test "every bid does the required work, on the line and in the window, with no minute twice" {
+  plan: Closures = each(
+    [closed("AB1", 0, 119)],
+    [closed("AB1", 0, 60), closed("AB1", 0, 60)],
+    [closed("AB1", 1321, 1441)],
+    [closed("AB1", 0, 120), closed("XY1", 0, 9)],
+  )
+
+  expect broken_rule(published(), "ann", early, state => seal(edit state, "ann", plan))
     .contains("work")
 }
 
