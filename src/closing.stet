@@ -23,12 +23,11 @@ fn advance(edit state: State, edit tx: Tx, id: Str) {
       tender.stage = :judging(0)
     }
     :judging(judged) => {
-      bidders = state.bids.all().under(id).keys().map(((_, bidder)) => bidder)
-      if bidders.get(judged) is some(bidder) {
+      if bidders(state, id).get(judged) is some(bidder) {
         judge(edit state, id, bidder)
         tender.stage = :judging(judged + 1)
       } else {
-        tender.stage = :ranked(rank(bidders.map(bidder => score(state, id, bidder))))
+        tender.stage = :ranked(rank_bids(state, id))
       }
     }
     :ranked(_) | :canceled => panic("a tender that has ended isn't due")
@@ -37,9 +36,29 @@ fn advance(edit state: State, edit tx: Tx, id: Str) {
   state.tenders.put(id, tender)
 }
 
+fn bidders(state: State, id: Str) -> List<Text> {
+  claim every bidder: Text {
+    result.has(bidder) == (state.bids.row((id, bidder)) is not none)
+  }
+
+  claim every j in 0..result.size {
+    every i in 0..j { result[i] != result[j] }
+  }
+
+  state.bids.all().under(id).keys().map(((_, bidder)) => bidder)
+}
+
 fn judge(edit state: State, id: Str, bidder: Str) {
   plan = opened(state, id, bidder).closures
   state.disruptions.insert((id, bidder), Disruption.caused_by(state.terms_of(id), plan))
+}
+
+fn rank_bids(state: State, id: Str) -> List<Score> {
+  claim state.has_scores(id, result) and ranking.is_in_order(result)
+
+  scores = bidders(state, id).map(bidder => score(state, id, bidder))
+  prove state.has_scores(id, scores)
+  rank(scores)
 }
 
 fn score(state: State, id: Str, bidder: Str) -> Score {

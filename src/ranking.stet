@@ -12,14 +12,25 @@ pub data Score {
 
 pub fn Score.total(self) -> Money { @price + @disruption }
 
-// Returns the best first. A tie goes to the plan that disrupts less, and then to the earlier bid.
+spec fn may_precede(a: Score, b: Score) -> Bool {
+  (mine, theirs) = (a.price + a.disruption, b.price + b.disruption)
+  if mine != theirs { return mine < theirs }
+  if a.disruption != b.disruption { return a.disruption < b.disruption }
+  if a.sealed_at != b.sealed_at { return a.sealed_at < b.sealed_at }
+  a.contractor <= b.contractor
+}
+
+// The lowest total is first. A tie goes to less disruption, the earlier seal, and then the name.
+pub spec fn is_in_order(scores: [Score]) -> Bool {
+  every j in 0..scores.size {
+    every i in 0..j { may_precede(scores[i], scores[j]) }
+  }
+}
+
+// Returns the best first.
 pub fn rank(scores: [Score]) -> List<Score> {
   claim is_permutation(result, scores)
-  claim every j in 0..result.size {
-    every i in 0..j {
-      result[i].price + result[i].disruption <= result[j].price + result[j].disruption
-    }
-  }
+  claim is_in_order(result)
 
   // Nobody loses to a bid that's dearer and no kinder to passengers.
   claim if result.first() is some(winner) {

@@ -1,4 +1,6 @@
 // The stored data, and the rules that every change to it has to pass.
+part outcomes
+
 import error
 import server/private_rows { Private }
 import server/saved_state { Tx }
@@ -96,6 +98,9 @@ pub State is saved_state.Stored {
     in_time = tx.keeps_rule("no bid changes after closing", bids_are_in_time(before, after, tx))
     proved require in_time
 
+    stamped = tx.keeps_rule("a bid has its true name and time", bids_are_stamped(before, after, tx))
+    proved require stamped
+
     fair = tx.keeps_rule("every bid has a fair plan for the work", plans_are_fair(before, after))
     proved require fair
 
@@ -109,10 +114,16 @@ pub State is saved_state.Stored {
     )
     proved require final
 
-    tx.guard_rule("a ranking has every bid, as it was judged", rankings_are_true(before, after))
+    tx.guard_rule("a ranking has every bid as judged, in order", rankings_are_true(before, after))
 
     to_winner = tx.keeps_rule("only the winner is billed", bills_go_to_winners(before, after))
     proved require to_winner
+
+    // These are proved for every route and job, and never run.
+    if not tx.skips_proof {
+      proved require rankings_are_in_order(before, after)
+      proved require rankings_match_bids(before, after)
+    }
   }
 }
 
@@ -145,6 +156,15 @@ fn bids_are_in_time(before: State, after: State, tx: Tx) -> Bool {
   })
 }
 
+fn bids_are_stamped(before: State, after: State, tx: Tx) -> Bool {
+  after.bids.all_changes(before.bids, ((_, bidder), _, stored) => {
+    sealed = stored else return true
+    sealed.read(private_rows.read_as(sealed.owner)) is some(bid)
+      and bid.sealed_at == tx.now
+      and after.contractors.get(bidder)?.name == bid.contractor
+  })
+}
+
 fn plans_are_fair(before: State, after: State) -> Bool {
   after.bids.all_changes(before.bids, ((id, _), _, stored) => {
     sealed = stored else return true
@@ -171,9 +191,12 @@ fn rankings_are_true(before: State, after: State) -> Bool {
   after.tenders.all_changes(before.tenders, (id, _, tender) => {
     some(:ranked(scores)) = tender?.stage else return true
     scores.map(score => (id, score.bidder)).sorted() == after.bids.all().under(id).keys()
+      and scores.map(score => score.price + score.disruption).is_sorted()
       and scores.all(score => {
         sealed = after.bids.get((id, score.bidder)) else return false
-        sealed.read(private_rows.read_as(sealed.owner))?.price == score.price
+        sealed.read(private_rows.read_as(sealed.owner)) is some(bid)
+          and (bid.contractor, bid.price, bid.sealed_at)
+            == (score.contractor, score.price, score.sealed_at)
           and after.disruptions.read((id, score.bidder), it => it.charge) == score.disruption
       })
   })

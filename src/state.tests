@@ -69,6 +69,16 @@ test "no bid changes after closing" {
   expect broken_rule(with_bid(), "ann", closes_at, state => state.bids.clear()).contains("closing")
 }
 
+test "a bid has its true name and time" {
+  expect broken_rule(published(), "ann", early - 1ms, state => seal(edit state, "ann"))
+    .contains("name and time")
+
+  var renamed = published()
+  renamed.contractors.put("ann", Contractor { name: "anne" })
+  expect broken_rule(renamed, "ann", early, state => seal(edit state, "ann"))
+    .contains("name and time")
+}
+
 test "every bid does the required work, on the line and in the window, with no minute twice" {
   plan: Closures = each(
     [closed("AB1", 0, 119)],
@@ -134,6 +144,22 @@ test "a ranking has every bid, as it was judged" {
     .contains("ranking")
   expect broken_by_move(judged(), closes_at, :ranked([Score { ..anns_score, disruption: 1 }]))
     .contains("ranking")
+  expect broken_by_move(judged(), closes_at, :ranked([Score { ..anns_score, contractor: "bo" }]))
+    .contains("ranking")
+  expect broken_by_move(judged(), closes_at, :ranked([
+    Score { ..anns_score, sealed_at: closes_at },
+  ])).contains("ranking")
+}
+
+test "a ranking has the lowest total first" {
+  var state = judged()
+  seal(edit state, "bo")
+  state.disruptions.put(("t", "bo"), Disruption.caused_by(samples.terms(), [
+    closed("AB1", 420, 540),
+  ]))
+  bos_score = Score { ..anns_score, bidder: "bo", contractor: "bo", disruption: 143.50 }
+  expect broken_by_move(state, closes_at, :ranked([anns_score, bos_score])) == ""
+  expect broken_by_move(state, closes_at, :ranked([bos_score, anns_score])).contains("in order")
 }
 
 fn bill(edit state: State, contractor: Str) {

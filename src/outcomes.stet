@@ -1,0 +1,49 @@
+// What each saved result has to be. `State.rules` has these proved for every change.
+part of state
+
+spec fn State.bid(self, id: Str, bidder: Str) -> Bid? {
+  stored = try @bids.row((id, bidder))
+  stored.read(private_rows.read_as(stored.owner))
+}
+
+// The ranking that a change gave this tender, if it gave it one.
+spec fn new_ranking(before: State, after: State, id: Text) -> List<Score>? {
+  some(:ranked(scores)) = after.tenders.row(id)?.stage else return none
+  if before.tenders.row(id)?.stage is some(:ranked(_)) { none } else { scores }
+}
+
+spec fn rankings_are_in_order(before: State, after: State) -> Bool {
+  every id: Text {
+    if new_ranking(before, after, id) is some(scores) {
+      ranking.is_in_order(scores) and every score in scores {
+        scores[0].price + scores[0].disruption <= score.price + score.disruption
+      }
+    }
+  }
+}
+
+spec fn State.is_true_score(self, id: Str, score: Score) -> Bool {
+  @bid(id, score.bidder) is some(bid)
+    and score.contractor == bid.contractor
+    and score.price == bid.price
+    and score.sealed_at == bid.sealed_at
+    and @disruptions.row((id, score.bidder))?.charge == score.disruption
+}
+
+// Each of the tender's bids has one score, with what was sealed and what it was judged to cause.
+pub spec fn State.has_scores(self, id: Str, scores: [Score]) -> Bool {
+  is_true = every score in scores { @is_true_score(id, score) }
+  is_whole = every bidder: Text {
+    @bids.row((id, bidder)) is none or any score in scores { score.bidder == bidder }
+  }
+
+  is_true and is_whole and every j in 0..scores.size {
+    every i in 0..j { scores[i].bidder != scores[j].bidder }
+  }
+}
+
+spec fn rankings_match_bids(before: State, after: State) -> Bool {
+  every id: Text {
+    if new_ranking(before, after, id) is some(scores) { after.has_scores(id, scores) }
+  }
+}
