@@ -6,6 +6,21 @@ spec fn State.bid(self, id: Str, bidder: Str) -> Bid? {
   stored.read(private_rows.read_as(stored.owner))
 }
 
+// A plan is only judged after closing, and only against the terms of the tender that it was bid on.
+spec fn judged_by_own_terms(before: State, after: State) -> Bool {
+  every id: Text {
+    every bidder: Text {
+      if before.disruptions.row((id, bidder)) is none
+          and after.disruptions.row((id, bidder)) is some(judged) {
+        before.tenders.row(id)?.stage is some(:judging(_))
+          and after.bid(id, bidder) is some(bid)
+          and after.terms.row(id) is some(terms)
+          and judged == Disruption.caused_by(terms, bid.closures)
+      }
+    }
+  }
+}
+
 // The ranking that a change gave this tender, if it gave it one.
 spec fn new_ranking(before: State, after: State, id: Text) -> List<Score>? {
   some(:ranked(scores)) = after.tenders.row(id)?.stage else return none
@@ -45,5 +60,25 @@ pub spec fn State.has_scores(self, id: Str, scores: [Score]) -> Bool {
 spec fn rankings_match_bids(before: State, after: State) -> Bool {
   every id: Text {
     if new_ranking(before, after, id) is some(scores) { after.has_scores(id, scores) }
+  }
+}
+
+// A bill is worked out from its tender's terms, the winner's plan and what that was judged to
+// cause.
+spec fn State.is_true_report(self, id: Str, stored: Private<Report>) -> Bool {
+  stored.read(private_rows.read_as(stored.owner)) is some(report)
+    and @terms.row(id) is some(terms)
+    and @bid(id, stored.owner) is some(bid)
+    and @disruptions.row((id, stored.owner)) is some(planned)
+    and not plans.books_twice(report.closures)
+    and report.bill == overruns.bill_for(terms, bid.closures, planned, report.closures)
+}
+
+spec fn bills_follow_from_bids(before: State, after: State) -> Bool {
+  every id: Text {
+    if after.reports.row(id) is some(stored)
+        and not identical(before.reports.row(id), after.reports.row(id)) {
+      after.is_true_report(id, stored)
+    }
   }
 }

@@ -121,8 +121,10 @@ pub State is saved_state.Stored {
 
     // These are proved for every route and job, and never run.
     if not tx.skips_proof {
+      proved require judged_by_own_terms(before, after)
       proved require rankings_are_in_order(before, after)
       proved require rankings_match_bids(before, after)
+      proved require bills_follow_from_bids(before, after)
     }
   }
 }
