@@ -28,6 +28,39 @@ spec fn owed_for(terms: Terms, number: Int, outcome: Outcome) -> Money {
   }
 }
 
+// The positions in the timetable of the trains that arrived late.
+spec fn late_trains(outcomes: [Outcome], count: Int) -> [Int] {
+  range_list(0, count).filter(at => outcomes.get(at) is some(:arrived(late)) and late > 0)
+}
+
+spec fn canceled_trains(outcomes: [Outcome], count: Int) -> [Int] {
+  range_list(0, count).filter(at => outcomes.get(at) is some(:canceled(_)))
+}
+
+// There's a line for each of these trains, in order, with its own name, minutes and charge.
+spec fn lists_delays(terms: Terms, outcomes: [Outcome], trains: [Int], lines: [Delay]) -> Bool {
+  lines.size == trains.size and every i, number in trains {
+    terms.timetable.get(number)?.name == lines[i].train
+      and outcomes.get(number) is some(outcome)
+      and outcome == :arrived(lines[i].minutes)
+      and lines[i].charge == owed_for(terms, number, outcome)
+  }
+}
+
+spec fn lists_cancellations(
+  terms: Terms,
+  outcomes: [Outcome],
+  trains: [Int],
+  lines: [Cancellation],
+) -> Bool {
+  lines.size == trains.size and every i, number in trains {
+    terms.timetable.get(number)?.name == lines[i].train
+      and outcomes.get(number) is some(outcome)
+      and outcome == :canceled(lines[i].at)
+      and lines[i].charge == owed_for(terms, number, outcome)
+  }
+}
+
 // Lists each train that was late or canceled, at the rates for its class.
 pub fn Disruption.of(terms: Terms, outcomes: [Outcome]) -> Disruption {
   require outcomes.size == terms.timetable.size
@@ -35,11 +68,20 @@ pub fn Disruption.of(terms: Terms, outcomes: [Outcome]) -> Disruption {
   claim result.charge >= 0
   claim result.delays.size == outcomes.count(it => it is :arrived(late) and late > 0)
   claim result.cancellations.size == outcomes.count(it => it is :canceled(_))
+  claim lists_delays(terms, outcomes, late_trains(outcomes, outcomes.size), result.delays)
+  claim lists_cancellations(
+    terms,
+    outcomes,
+    canceled_trains(outcomes, outcomes.size),
+    result.cancellations,
+  )
 
   var delays = List<Delay>(), cancellations = List<Cancellation>()
   for number, outcome in outcomes {
     invariant delays.sum(it => it.charge) + cancellations.sum(it => it.charge)
       == range_list(0, number).sum(at => owed_for(terms, at, outcomes[at]))
+    invariant lists_delays(terms, outcomes, late_trains(outcomes, number), delays)
+    invariant lists_cancellations(terms, outcomes, canceled_trains(outcomes, number), cancellations)
 
     train = terms.timetable[number]
     rate = terms.charges.get(train.class) else panic("the terms were checked")
@@ -63,6 +105,8 @@ pub fn Disruption.caused_by(terms: Terms, closures: [Closure]) -> Disruption {
 // Fails unless every train is on time with nothing closed, since a contractor would otherwise pay
 // for the timetable's own conflicts.
 pub fn check_runs_on_time(terms: Terms) {
+  claim succeeds == every outcome in run_trains(terms, []).outcomes { outcome is :arrived(0) }
+
   if run_trains(terms, []).outcomes.find_where(it => it is not :arrived(0)) is some(at) {
     fail flaw("timetable[{at}]", "is held up by another train, even with no track closed")
   }

@@ -1,6 +1,8 @@
 // What each saved result has to be. `State.rules` has these proved for every change.
 part of state
 
+import ./running
+
 spec fn State.bid(self, id: Str, bidder: Str) -> Bid? {
   stored = try @bids.row((id, bidder))
   stored.read(private_rows.read_as(stored.owner))
@@ -15,7 +17,7 @@ spec fn judged_by_own_terms(before: State, after: State) -> Bool {
         before.tenders.row(id)?.stage is some(:judging(_))
           and after.bid(id, bidder) is some(bid)
           and after.terms.row(id) is some(terms)
-          and judged == Disruption.caused_by(terms, bid.closures)
+          and judged == Disruption.of(terms, running.run_trains(terms, bid.closures).outcomes)
       }
     }
   }
