@@ -79,6 +79,12 @@ fn soonest_track(
   ready: Int,
   minutes: Length,
 ) -> (Name, Int) {
+  claim section.tracks.has(result.0)
+  claim tracks.get(result.0)?.next_slot(direction, ready, minutes) == result.1
+  claim every name in section.tracks {
+    result.1 <= tracks[name].next_slot(direction, ready, minutes)
+  }
+
   slots = section.tracks.map(name => tracks[name].next_slot(direction, ready, minutes))
   soonest = slots.min() else panic("a section has a track")
   at = match direction {

@@ -63,18 +63,29 @@ pub type Track {
 // Returns the track of this name, with no trains yet, and those of the closures that are its own.
 pub fn Track.new(name: Str, closures: [Closure], headway: Headway) -> Track {
   claim every closure in closures { closure.track != name or result.closures.has(closure) }
+  claim every closure in result.closures { closure.track == name and closures.has(closure) }
+  claim result.headway == headway and result.passages.is_empty()
 
   own = closures.filter(closure => closure.track == name)
   Track { headway, closures: own.sorted_by(closure => closure.from) }
 }
 
+// Whether a train could enter at this minute, after those that have been given the track.
+pub spec fn Track.has_room(self, direction: Direction, enters: Int, minutes: Int) -> Bool {
+  if @passages.last() is some(ahead)
+      and not keeps_gap(ahead, direction, enters, enters + minutes, @headway) {
+    return false
+  }
+
+  every closure in @closures { misses(closure, enters, enters + minutes) }
+}
+
 // Returns the first minute, from `ready` on, at which a train can start a trip of this length.
 pub fn Track.next_slot(self, direction: Direction, ready: Int, minutes: Length) -> Int {
-  claim result >= ready
-  claim every closure in @closures { misses(closure, result, result + minutes) }
-  claim if @passages.last() is some(ahead) {
-    keeps_gap(ahead, direction, result, result + minutes, @headway)
-  }
+  claim result >= ready and @has_room(direction, result, minutes)
+
+  // No train waits longer than it has to.
+  claim every sooner in ready..result { not @has_room(direction, sooner, minutes) }
 
   var enters = ready
   if @passages.last() is some(ahead) {
@@ -93,7 +104,13 @@ pub fn Track.next_slot(self, direction: Direction, ready: Int, minutes: Length) 
 
 // Gives the train the next slot.
 pub fn Track.admit(edit self, train: Name, direction: Direction, ready: Int, minutes: Length) {
-  claim @closures == old @closures
+  claim @closures == old @closures and @headway == old @headway
+  claim @passages.last() is some(added)
+    and @passages == old @passages + [added]
+    and added.train == train
+    and added.direction == direction
+    and added.enters == (old self).next_slot(direction, ready, minutes)
+    and added.leaves == added.enters + minutes
 
   enters = @next_slot(direction, ready, minutes)
   @passages.push(Passage { train, direction, enters, leaves: enters + minutes })
