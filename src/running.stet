@@ -1,12 +1,18 @@
 // Runs a timetable through a set of closures. Trains are served first come, first served.
+part journeys
+
 import ./plans { Closure }
-import ./terms { Direction, Length, Name, Section, Terms, Wait }
-import ./track { misses, Track }
+import ./terms { Direction, Length, Name, Route, Section, Terms, Train, Wait }
+import ./track { misses, Passage, Track }
 
 pub type Outcome = arrived(late: Wait) | canceled(at: Name)
 
 // `outcomes` is in the order of the timetable. Track's own claims keep opposing trains apart.
-pub data Run { tracks: Map<Text, Track>, outcomes: List<Outcome> }
+pub data Run {
+  tracks: Map<Text, Track>,
+  outcomes: List<Outcome>,
+  journeys: ProofOnly<List<List<Trip>>>,
+}
 
 // A train at a station, ready for its next leg. It never makes up time, so `late` only grows.
 data Waiting { ready: Int, train: Size, leg: Size, late: Wait }
@@ -22,6 +28,18 @@ spec fn know_their_closures(tracks: Map<Text, Track>, closures: [Closure]) -> Bo
 // The terms have to have passed `check`.
 pub fn run_trains(terms: Terms, closures: [Closure]) -> Run {
   claim result.outcomes.size == terms.timetable.size
+
+  // Each outcome follows from its train's passages, and the tracks have those and no others.
+  claim result.journeys.size == terms.timetable.size
+  claim every at, train in terms.timetable {
+    follows_timetable(terms, train, result.journeys[at])
+      and ends_in(terms, train, result.journeys[at], result.outcomes[at])
+  }
+
+  claim are_on_tracks(result.journeys, result.tracks)
+  claim has_only_trips(result.tracks, result.journeys)
+
+  claim every _, track in result.tracks { track.headway == terms.headway }
   claim every name, track in result.tracks {
     every closure in closures {
       every passage in track.passages {
@@ -36,11 +54,23 @@ pub fn run_trains(terms: Terms, closures: [Closure]) -> Run {
   routes = terms.timetable.map(train => terms.route(train) else panic("the terms were checked"))
   var outcomes = List.filled(terms.timetable.size, Outcome.arrived(0)), queue = Heap<Waiting>()
   for at, train in terms.timetable {
+    invariant are_at_their_starts(terms, queue.items(), at)
+
     queue.push(Waiting { ready: train.legs[0].departs, train: at, leg: 0, late: 0 }, goes_first)
   }
 
+  spec var journeys: [List<Trip>] = terms.timetable.map(_ => [])
+  spec var has_ended = terms.timetable.map(_ => false)
   while queue.pop(goes_first) is some(waiting) {
     invariant know_their_closures(tracks, closures)
+    invariant every _, track in tracks { track.headway == terms.headway }
+    invariant has_each_once(queue.items(), has_ended)
+    invariant wait_in_place(terms, queue.items(), journeys)
+    invariant explain_outcomes(terms, journeys, outcomes, has_ended)
+    invariant are_on_tracks(journeys, tracks) and has_only_trips(tracks, journeys)
+
+    prove not has_ended[waiting.train]
+    prove every it in queue.items() { it.train != waiting.train }
 
     train = terms.timetable[waiting.train]
     direction = routes[waiting.train].direction
@@ -52,11 +82,14 @@ pub fn run_trains(terms: Terms, closures: [Closure]) -> Run {
     late = enters - leg.departs
     if late > terms.longest_wait {
       outcomes[waiting.train] = :canceled(section.entrance(direction))
+      spec has_ended = has_ended.with_item_at(waiting.train, true)
       continue
     }
 
     edit chosen = tracks.get(name) else panic("every track of the line is there")
     chosen.admit(train.name, direction, waiting.ready, minutes)
+    spec trip = Trip { track: name, passage: chosen.passages[chosen.passages.size - 1] }
+    spec journeys = journeys.with_item_at(waiting.train, journeys[waiting.train] + [trip])
     if train.legs.get(waiting.leg + 1) is some(next) {
       queue.push(
         Waiting { ..waiting, ready: next.departs + late, leg: waiting.leg + 1, late },
@@ -64,10 +97,11 @@ pub fn run_trains(terms: Terms, closures: [Closure]) -> Run {
       )
     } else {
       outcomes[waiting.train] = :arrived(late)
+      spec has_ended = has_ended.with_item_at(waiting.train, true)
     }
   }
 
-  Run { tracks, outcomes }
+  Run { tracks, outcomes, journeys: proof_only(journeys) }
 }
 
 // Returns the track that lets a train leave soonest, and when. On a tie, the two directions take

@@ -68,8 +68,22 @@ pub fn Route.section_of(self, leg: Size) -> Int {
   }
 }
 
+// The line's stations are numbered from 0, and section n leads from station n to station n + 1.
+spec fn Terms.is_station(self, number: Int, name: Str) -> Bool {
+  if number == 0 { @line[0].from == name } else { @line.get(number - 1)?.to == name }
+}
+
 // Returns none unless the train has one leg for each section between two stations of the line.
 pub fn Terms.route(self, train: Train) -> Route? {
+  claim if result is some(Route { direction, first_section }) {
+    match direction {
+      :outbound => @is_station(first_section, train.from)
+        and @is_station(first_section + train.legs.size, train.to)
+      :inbound => @is_station(first_section + 1, train.from)
+        and @is_station(first_section + 1 - train.legs.size, train.to)
+    }
+  }
+
   from = try @station_number(train.from)
   to = try @station_number(train.to)
   if from == to or (to - from).abs() != train.legs.size { return none }
