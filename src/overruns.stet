@@ -3,6 +3,7 @@ import ./disruption { Disruption }
 import ./money { Money }
 import ./plans { Closure, overlap }
 import ./terms { Minute, Terms }
+import ./running
 
 pub data Bill {
   overruns: List<Closure>,
@@ -23,6 +24,15 @@ spec fn is_unbooked(part: Closure, plan: [Closure]) -> Bool {
   }
 }
 
+spec fn covers(closure: Closure, track: Str, minute: Int) -> Bool {
+  closure.track == track and closure.from <= minute < closure.until
+}
+
+// How many of the closures have this track closed in this minute.
+spec fn times_closed(closures: [Closure], track: Str, minute: Int) -> Int {
+  closures.count(it => covers(it, track, minute))
+}
+
 // Bills a winner whose `plan` was judged to cause `planned`, and who really closed `actual`. The
 // whole plan is run again with the overruns, so handing a track back early earns no credit.
 pub fn bill_for(terms: Terms, plan: [Closure], planned: Disruption, actual: [Closure]) -> Bill {
@@ -30,6 +40,26 @@ pub fn bill_for(terms: Terms, plan: [Closure], planned: Disruption, actual: [Clo
   claim every overrun in result.overruns {
     is_unbooked(overrun, plan) and any closure in actual { is_within(overrun, closure) }
   }
+
+  // Every other minute is billed as often as it was reported, which `check_closures` limits to
+  // once.
+  claim every track: Text {
+    every minute: Int {
+      times_closed(result.overruns, track, minute)
+        == if times_closed(plan, track, minute) > 0 {
+          0
+        } else {
+          times_closed(actual, track, minute)
+        }
+    }
+  }
+
+  claim result.disruption
+    == if result.overruns.is_empty() {
+      planned
+    } else {
+      Disruption.of(terms, running.run_trains(terms, plan + result.overruns).outcomes)
+    }
 
   claim result.fee == terms.overrun_fee * result.overruns.sum(it => it.until - it.from)
   claim result.extra_disruption == max(result.disruption.charge - planned.charge, 0)
@@ -53,11 +83,33 @@ pub fn bill_for(terms: Terms, plan: [Closure], planned: Disruption, actual: [Clo
 
 fn unbooked_parts(closure: Closure, plan: [Closure]) -> List<Closure> {
   claim every part in result { is_within(part, closure) and is_unbooked(part, plan) }
+  claim every track: Text {
+    every minute: Int {
+      times_closed(result, track, minute)
+        == if covers(closure, track, minute) and times_closed(plan, track, minute) == 0 {
+          1
+        } else {
+          0
+        }
+    }
+  }
 
   var parts = List<Closure>(), from = closure.from
   bookings = plan.filter(it => overlap(it, closure)).sorted_by(it => it.from)
   for at, booked in bookings {
     invariant closure.from <= from and every i in 0..at { bookings[i].until <= from }
+    invariant every track: Text {
+      every minute: Int {
+        times_closed(parts, track, minute)
+          == if covers(closure, track, minute)
+              and minute < from
+              and times_closed(plan, track, minute) == 0 {
+                1
+              } else {
+                0
+              }
+      }
+    }
 
     if from < booked.from { parts.push(Closure { ..closure, from, until: booked.from }) }
     from = max(from, booked.until)
