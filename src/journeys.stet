@@ -65,6 +65,14 @@ spec fn has_only_trips(tracks: Map<Text, Track>, journeys: [List<Trip>]) -> Bool
   }
 }
 
+// A train has left one track before it enters the next.
+pub proof fn no_train_is_in_two_places(terms: Terms, train: Train, journey: [Trip]) {
+  require terms.are_sound(), terms.timetable.has(train), follows_timetable(terms, train, journey)
+  claim every leg in 1..journey.size {
+    journey[leg - 1].passage.leaves <= journey[leg].passage.enters
+  }
+}
+
 // The rest describe a run that's under way.
 
 spec fn waits_after(train: Train, journey: [Trip], waiting: Waiting) -> Bool {

@@ -8,6 +8,16 @@ spec fn State.bid(self, id: Str, bidder: Str) -> Bid? {
   stored.read(private_rows.read_as(stored.owner))
 }
 
+// A tender is published together with its terms, and closes no later than their window opens.
+spec fn tenders_have_terms(before: State, after: State) -> Bool {
+  every id: Text {
+    if before.tenders.row(id) is none and after.tenders.row(id) is some(tender) {
+      after.terms.row(id) is some(terms)
+        and tender.closes_at <= terms.starts_at + 1m * terms.window.from
+    }
+  }
+}
+
 // A plan is only judged after closing, and only against the terms of the tender that it was bid on.
 spec fn judged_by_own_terms(before: State, after: State) -> Bool {
   every id: Text {

@@ -121,6 +121,7 @@ pub State is saved_state.Stored {
 
     // These are proved for every route and job, and never run.
     if not tx.skips_proof {
+      proved require tenders_have_terms(before, after)
       proved require judged_by_own_terms(before, after)
       proved require rankings_are_in_order(before, after)
       proved require rankings_match_bids(before, after)
@@ -132,6 +133,7 @@ pub State is saved_state.Stored {
 fn is_by_division(before: State, after: State, tx: Tx) -> Bool {
   if tx.role >= division_role { return true }
   after.contractors.all_changes(before.contractors, (_, _, _) => false)
+    and after.terms.all_changes(before.terms, (_, _, _) => false)
     and after.reports.all_changes(before.reports, (_, _, _) => false)
     and after.tenders.all_changes(
       before.tenders,

@@ -27,6 +27,8 @@ test "only the division publishes a tender" {
   expect broken_rule(State {}, "division", early, state => state.tenders.put("t", tender)) == ""
   expect broken_rule(State {}, "ann", early, state => state.tenders.put("t", tender))
     .contains("publishes")
+  expect broken_rule(State {}, "ann", early, state => state.terms.put("t", samples.terms()))
+    .contains("publishes")
 }
 
 test "published terms never change" {

@@ -2,6 +2,7 @@
 import error
 import json { Json }
 import server/http { Created, Reply, Request, Response, SignedIn, Staff }
+import server/saved_state
 import server/verbs { Verbs }
 import ./disruption
 import ./state { database, Tender, Title }
@@ -35,6 +36,8 @@ fn view(id: Str, tender: Tender) -> TenderView {
 data NewTender is Json { title: Title, closes_at: Moment, terms: Terms }
 
 fn check_terms(terms: Terms) {
+  claim if succeeds { terms.are_sound() }
+
   {
     terms.check()
     disruption.check_runs_on_time(terms)
@@ -44,6 +47,9 @@ fn check_terms(terms: Terms) {
 }
 
 fn publish(division: Staff<Text>, request: Request, new: NewTender) -> Response {
+  // The check comes before the change, so that no other writer waits for it.
+  claim before saved_state.Database.write(_, _, _, _) { new.terms.are_sound() }
+
   request.compute(() => check_terms(new.terms))
   if new.closes_at > new.terms.starts_at + 1m * new.terms.window.from {
     fail flaw("closes_at", "must not be after the window opens")

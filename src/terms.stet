@@ -1,4 +1,6 @@
 // What a division publishes: its line, timetable and charges, and the work that it wants done.
+part sound_terms
+
 import error
 import json { Json }
 import ./money { PerMinute, PerTrain }
@@ -112,6 +114,8 @@ pub fn flaw(
 
 // Fails with the first flaw in these terms.
 pub fn Terms.check(self) {
+  claim succeeds == @are_sound()
+
   @check_line()
   @check_charges()
   @check_timetable()
@@ -119,14 +123,33 @@ pub fn Terms.check(self) {
 }
 
 fn Terms.check_line(self) {
+  claim succeeds == @has_sound_line()
+
   var stations = Set.of([@line[0].from]), tracks = Set<Name>()
   for at, section in @line {
+    invariant every name: Name {
+      stations.has(name) == (name == @line[0].from or any i in 0..at { @line[i].to == name })
+    }
+
+    invariant every name: Name {
+      tracks.has(name) == any i in 0..at { @line[i].tracks.has(name) }
+    }
+
+    invariant every i in 0..at { @is_sound_section(i) }
+
     if at > 0 and section.from != @line[at - 1].to {
       fail flaw("line[{at}].from", "must be where the section before it ends")
     }
 
     if not stations.add(section.to) { fail flaw("line[{at}].to", "is already on the line") }
-    for track in section.tracks {
+    for k, track in section.tracks {
+      invariant every name: Name {
+        tracks.has(name)
+          == (section.tracks[..k].has(name) or any i in 0..at { @line[i].tracks.has(name) })
+      }
+
+      invariant every j in 0..k { @is_new_track(at, j) }
+
       if not tracks.add(track) { fail flaw("line[{at}].tracks", "repeats a track's name") }
     }
   }
@@ -134,6 +157,8 @@ fn Terms.check_line(self) {
 
 // If a cancellation were the cheaper, a plan would gain by blocking the line for longer.
 fn Terms.check_charges(self) {
+  claim succeeds == @has_sound_charges()
+
   for class, rate in @charges {
     if rate.cancellation < rate.per_minute * @longest_wait {
       fail flaw("charges.{class}.cancellation", "must be at least the charge for the longest wait")
@@ -142,6 +167,8 @@ fn Terms.check_charges(self) {
 }
 
 fn Terms.check_timetable(self) {
+  claim succeeds == @has_sound_timetable()
+
   if @timetable.sum(train => train.legs.size) > max_legs {
     fail flaw("timetable", "has more than {max_legs} legs")
   }
@@ -164,6 +191,8 @@ fn Terms.check_timetable(self) {
 
 // A track has at most one job, so that no closure can count toward two.
 fn Terms.check_work(self) {
+  claim succeeds == @has_sound_work()
+
   if @work.is_empty() { fail flaw("work", "must have a job") }
   if @work.size > max_closures {
     fail flaw("work", "has more jobs than a plan may have closures")

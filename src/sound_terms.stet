@@ -1,0 +1,47 @@
+// The terms that a division may publish. Only proofs use this.
+part of terms
+
+pub spec fn Terms.are_sound(self) -> Bool {
+  @has_sound_line() and @has_sound_charges() and @has_sound_timetable() and @has_sound_work()
+}
+
+// The sections join up, and no station or track is named twice.
+spec fn Terms.has_sound_line(self) -> Bool {
+  every at in 0..@line.size { @is_sound_section(at) }
+}
+
+spec fn Terms.is_sound_section(self, at: Int) -> Bool {
+  section = @line.get(at) else return false
+  (at == 0 or section.from == @line[at - 1].to)
+    and section.to != @line[0].from
+    and (every i in 0..at { @line[i].to != section.to })
+    and every k in 0..section.tracks.size { @is_new_track(at, k) }
+}
+
+spec fn Terms.is_new_track(self, at: Int, k: Int) -> Bool {
+  section = @line.get(at) else return false
+  name = section.tracks.get(k) else return false
+  not section.tracks[..k].has(name) and every i in 0..at { not @line[i].tracks.has(name) }
+}
+
+// No delay costs more than a cancellation.
+spec fn Terms.has_sound_charges(self) -> Bool {
+  every _, rate in @charges { rate.per_minute * @longest_wait <= rate.cancellation }
+}
+
+spec fn Terms.has_sound_timetable(self) -> Bool {
+  @timetable.sum(train => train.legs.size) <= 100_000 and every at, train in @timetable {
+    (every i in 0..at { @timetable[i].name != train.name })
+      and @charges.has(train.class)
+      and @route(train) is not none
+      and every leg in 1..train.legs.size { train.legs[leg - 1].arrives <= train.legs[leg].departs }
+  }
+}
+
+spec fn Terms.has_sound_work(self) -> Bool {
+  1 <= @work.size <= 1_000 and every at, job in @work {
+    (any section in @line { section.tracks.has(job.track) })
+      and (every i in 0..at { @work[i].track != job.track })
+      and @window.from + max(job.minutes, job.shortest_closure) <= @window.until
+  }
+}
