@@ -7,7 +7,7 @@ import server/verbs { Verbs }
 import ./access
 import ./money { Money, Price }
 import ./plans { Closures }
-import ./state { Bid, database }
+import ./state { Bid, database, State }
 
 pub fn add_routes(edit router: http.Router<Text>) {
   router.with(
@@ -19,7 +19,7 @@ pub fn add_routes(edit router: http.Router<Text>) {
 }
 
 data NewBid is Json { price: Price, closures: Closures }
-data BidView is Json { price: Money, closures: Closures, sealed_at: Moment }
+pub data BidView is Json { price: Money, closures: Closures, sealed_at: Moment }
 
 fn view(bid: Bid) -> BidView {
   BidView { price: bid.price, closures: bid.closures, sealed_at: bid.sealed_at }
@@ -46,7 +46,11 @@ fn seal(caller: SignedIn<Text>, request: Request, id: Str, new: NewBid) -> Respo
 }
 
 fn show(caller: SignedIn<Text>, request: Request, id: Str) -> BidView {
-  database.read(request, state => view(error.found(access.own_bid(state, caller, id))))
+  database.read(request, state => bid_reply(state, caller, id))
+}
+
+pub fn bid_reply(state: State, caller: SignedIn<Text>, id: Str) -> BidView {
+  view(error.found(access.own_bid(state, caller, id)))
 }
 
 fn withdraw(caller: SignedIn<Text>, request: Request, id: Str) -> Response {

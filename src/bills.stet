@@ -10,7 +10,7 @@ import ./money { Money }
 import ./overruns { Bill, bill_for }
 import ./plans { Closure, Closures }
 import ./ranking { Score }
-import ./state { database, Report }
+import ./state { database, Report, State }
 
 pub fn add_routes(edit router: http.Router<Text>) {
   router.with(http.Options { max_body: 1 << 20, cpu: 2s }, group => {
@@ -20,7 +20,7 @@ pub fn add_routes(edit router: http.Router<Text>) {
   router.read("GET /tenders/:id/bill", show)
 }
 
-data BillView is Json {
+pub data BillView is Json {
   contractor: Text,
   reported_at: Moment,
   closures: Closures,
@@ -66,8 +66,10 @@ fn report_closures(division: Staff<Text>, request: Request, id: Str, new: NewRep
 }
 
 fn show(caller: SignedIn<Text>, request: Request, id: Str) -> BillView {
-  database.read(request, state => {
-    report = error.found(access.report(state, caller, id))
-    view(state.ranking(id).first() else panic("only a winner is billed"), report)
-  })
+  database.read(request, state => bill_reply(state, caller, id))
+}
+
+pub fn bill_reply(state: State, caller: SignedIn<Text>, id: Str) -> BillView {
+  report = error.found(access.report(state, caller, id))
+  view(state.ranking(id).first() else panic("only a winner is billed"), report)
 }

@@ -3,7 +3,7 @@ import error
 import json { Json }
 import server/http { Request, Response, Staff }
 import server/verbs { Verbs }
-import ./state { Contractor, database, division_role }
+import ./state { Contractor, database, division_role, State }
 
 pub fn add_routes(edit router: http.Router<Text>) {
   router.read("GET /contractors", list)
@@ -11,12 +11,14 @@ pub fn add_routes(edit router: http.Router<Text>) {
   router.write("DELETE /contractors/:name", revoke)
 }
 
-data Approved is Json { contractors: List<Text> }
+pub data Approved is Json { contractors: List<Text> }
 
 fn list(_: Staff<Text>, request: Request) -> Approved {
-  database.read(request, state => {
-    Approved { contractors: state.contractors.all().values().map(it => it.name).sorted() }
-  })
+  database.read(request, state => list_reply(state))
+}
+
+pub fn list_reply(state: State) -> Approved {
+  Approved { contractors: state.contractors.all().values().map(it => it.name).sorted() }
 }
 
 fn approve(division: Staff<Text>, request: Request, name: Str) -> Response {

@@ -16,6 +16,7 @@ import ./bids
 import ./bills
 import ./closing
 import ./contractors
+import ./privacy
 import ./results
 import ./state { database, division_role }
 import ./tenders

@@ -400,6 +400,20 @@ test "a report needs the division, a winner, and closures that could have happen
   })
 }
 
+test "a contractor who lost can't tell that the winner has been billed" {
+  set_time_limit(5m)
+  two_worlds.run(with_server, worlds => {
+    division = log_in("division")
+    (tender, clients) = tender_with_bids(division)
+    close(division, tender)
+    _ = worlds.secretly(
+      owner: division,
+      outsiders: [clients[0]],
+      () => report(division, tender, in_the_peak),
+    )
+  })
+}
+
 fn trial(client: TestClient, tender: Str, closures: [Closure]) -> Reply {
   client.post("{tender}/trial", json.object().put("closures", closures).finish())
 }

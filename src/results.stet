@@ -8,32 +8,34 @@ import ./disruption { Disruption }
 import ./money { Money }
 import ./plans { Closures }
 import ./ranking { Score }
-import ./state { Bid, database }
+import ./state { Bid, database, State }
 
 pub fn add_routes(edit router: http.Router<Text>) {
   router.read("GET /tenders/:id/ranking", show_ranking)
   router.read("GET /tenders/:id/ranking/:rank", show_bid)
 }
 
-data Place { rank: Int, contractor: Text, price: Money, disruption: Money, total: Money }
+pub data Place { rank: Int, contractor: Text, price: Money, disruption: Money, total: Money }
 
-data RankingView { winner: Text?, ranking: List<Place> }
-RankingView is Json { writes_null = true }
+pub data RankingView { winner: Text?, ranking: List<Place> }
+pub RankingView is Json { writes_null = true }
 
 fn show_ranking(_: SignedIn<Text>, request: Request, id: Str) -> RankingView {
-  database.read(request, state => {
-    scores = state.ranking(id)
-    var places = List<Place>()
-    for at, score in scores {
-      Score { contractor, price, disruption, .. } = score
-      places.push(Place { rank: at + 1, contractor, price, disruption, total: score.total() })
-    }
-
-    RankingView { winner: scores.first()?.contractor, ranking: places }
-  })
+  database.read(request, state => ranking_reply(state, id))
 }
 
-data JudgedBid is Json {
+pub fn ranking_reply(state: State, id: Str) -> RankingView {
+  scores = state.ranking(id)
+  var places = List<Place>()
+  for at, score in scores {
+    Score { contractor, price, disruption, .. } = score
+    places.push(Place { rank: at + 1, contractor, price, disruption, total: score.total() })
+  }
+
+  RankingView { winner: scores.first()?.contractor, ranking: places }
+}
+
+pub data JudgedBid is Json {
   contractor: Text,
   price: Money,
   closures: Closures,
@@ -42,14 +44,16 @@ data JudgedBid is Json {
   total: Money,
 }
 
-type Rank = Int where it >= 1
+pub type Rank = Int where it >= 1
 
 fn show_bid(_: SignedIn<Text>, request: Request, id: Str, rank: Rank) -> JudgedBid {
-  database.read(request, state => {
-    score = error.found(state.ranking(id).get(rank - 1))
-    Bid { contractor, price, closures, sealed_at } =
-      access.opened_bid(state, id, score.bidder) else panic("a ranked bid is open")
-    disruption = state.disruptions.get((id, score.bidder)) else panic("a ranked bid was judged")
-    JudgedBid { contractor, price, closures, sealed_at, disruption, total: score.total() }
-  })
+  database.read(request, state => judged_bid_reply(state, id, rank))
+}
+
+pub fn judged_bid_reply(state: State, id: Str, rank: Rank) -> JudgedBid {
+  score = error.found(state.ranking(id).get(rank - 1))
+  Bid { contractor, price, closures, sealed_at } =
+    access.opened_bid(state, id, score.bidder) else panic("a ranked bid is open")
+  disruption = state.disruptions.get((id, score.bidder)) else panic("a ranked bid was judged")
+  JudgedBid { contractor, price, closures, sealed_at, disruption, total: score.total() }
 }

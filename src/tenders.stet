@@ -5,7 +5,7 @@ import server/http { Created, Reply, Request, Response, SignedIn, Staff }
 import server/saved_state
 import server/verbs { Verbs }
 import ./disruption
-import ./state { database, Tender, Title }
+import ./state { database, State, Tender, Title }
 import ./terms { flaw, Terms }
 
 pub fn add_routes(edit router: http.Router<Text>) {
@@ -20,7 +20,7 @@ pub fn add_routes(edit router: http.Router<Text>) {
   router.write("POST /tenders/:id/cancel", cancel)
 }
 
-data TenderView is Json { id: Text, title: Text, closes_at: Moment, stage: Text }
+pub data TenderView is Json { id: Text, title: Text, closes_at: Moment, stage: Text }
 
 fn view(id: Str, tender: Tender) -> TenderView {
   stage = match tender.stage {
@@ -65,26 +65,32 @@ fn publish(division: Staff<Text>, request: Request, new: NewTender) -> Response 
   })
 }
 
-type PageSize = Int where 1 <= it <= 200
-data Wanted is http.Query { from: Text = "", limit: PageSize = 50 }
+pub type PageSize = Int where 1 <= it <= 200
+pub data Wanted is http.Query { from: Text = "", limit: PageSize = 50 }
 
-data TenderList { tenders: List<TenderView>, next: Text? }
-TenderList is Json { writes_null = true }
+pub data TenderList { tenders: List<TenderView>, next: Text? }
+pub TenderList is Json { writes_null = true }
 
 fn list(_: SignedIn<Text>, request: Request, wanted: Wanted) -> TenderList {
-  database.read(request, state => {
-    newest_first = state.tenders.all().reversed()
-    page = newest_first.page(wanted.from, wanted.limit, (id, tender) => view(id, tender))
-    TenderList { tenders: page.items, next: page.next }
-  })
+  database.read(request, state => list_reply(state, wanted))
+}
+
+pub fn list_reply(state: State, wanted: Wanted) -> TenderList {
+  newest_first = state.tenders.all().reversed()
+  page = newest_first.page(wanted.from, wanted.limit, (id, tender) => view(id, tender))
+  TenderList { tenders: page.items, next: page.next }
 }
 
 fn show(_: SignedIn<Text>, request: Request, id: Str) -> TenderView {
-  database.read(request, state => view(id, error.found(state.tenders.get(id))))
+  database.read(request, state => tender_reply(state, id))
+}
+
+pub fn tender_reply(state: State, id: Str) -> TenderView {
+  view(id, error.found(state.tenders.get(id)))
 }
 
 fn show_terms(_: SignedIn<Text>, request: Request, id: Str) -> Terms {
-  database.read(request, state => error.found(state.terms.get(id)))
+  database.read(request, state => state.terms_of(id))
 }
 
 // Terms can't be corrected, so this is the way out of a mistake. The bids stay sealed for good.

@@ -6,7 +6,7 @@ import server/verbs { Verbs }
 import ./disruption { Disruption }
 import ./plans { Closures }
 import ./running { run_trains }
-import ./state { database }
+import ./state { database, State }
 import ./track { Passage }
 
 pub fn add_routes(edit router: http.Router<Text>) {
@@ -15,17 +15,19 @@ pub fn add_routes(edit router: http.Router<Text>) {
   })
 }
 
-data Trial is Json { closures: Closures }
-data TrialResult is Json { disruption: Disruption, tracks: Map<Text, List<Passage>> }
+pub data Trial is Json { closures: Closures }
+pub data TrialResult is Json { disruption: Disruption, tracks: Map<Text, List<Passage>> }
 
 fn try_closures(_: SignedIn<Text>, request: Request, id: Str, trial: Trial) -> TrialResult {
-  database.read(request, state => {
-    terms = state.terms_of(id)
-    plans.check_closures(terms, trial.closures)
-    run = run_trains(terms, trial.closures)
-    TrialResult {
-      disruption: Disruption.of(terms, run.outcomes),
-      tracks: Map.of_pairs(run.tracks.map((name, used) => (name, used.passages))),
-    }
-  })
+  database.read(request, state => trial_reply(state, id, trial))
+}
+
+pub fn trial_reply(state: State, id: Str, trial: Trial) -> TrialResult {
+  terms = state.terms_of(id)
+  plans.check_closures(terms, trial.closures)
+  run = run_trains(terms, trial.closures)
+  TrialResult {
+    disruption: Disruption.of(terms, run.outcomes),
+    tracks: Map.of_pairs(run.tracks.map((name, used) => (name, used.passages))),
+  }
 }
