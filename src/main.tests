@@ -241,6 +241,21 @@ test "the dearest repair wins if it's the cheapest with passengers counted" {
   })
 }
 
+test "a revoked contractor's bid stands unless it's withdrawn" {
+  with_server(() => {
+    division = log_in("division")
+    (tender, clients) = tender_with_bids(division)
+    for name in ["ann", "bo"] {
+      expect division.delete("/contractors/{name}").status() == 204
+    }
+
+    expect clients[0].delete("{tender}/bid").status() == 204
+    close(division, tender)
+    expect ranked_names(division, tender) == "bo cy"
+    expect report(division, tender, at_night).text_at("contractor") == "bo"
+  })
+}
+
 // Returns the contractors' names, with the winner first.
 fn ranked_names(client: TestClient, tender: Str) -> Text {
   ranking = client.get("{tender}/ranking")
@@ -404,13 +419,16 @@ test "a contractor who lost can't tell that the winner has been billed" {
   set_time_limit(5m)
   two_worlds.run(with_server, worlds => {
     division = log_in("division")
-    (tender, clients) = tender_with_bids(division)
+    (ann, bo, tender) = (contractor(division, "ann"), contractor(division, "bo"), publish(division))
+    _ = (bid(ann, tender, 900, at_night), bid(bo, tender, 800, at_night))
     close(division, tender)
     _ = worlds.secretly(
       owner: division,
-      outsiders: [clients[0]],
+      outsiders: [ann],
       () => report(division, tender, in_the_peak),
     )
+
+    _ = (ann.delete("{tender}/bid"), ann.post("{tender}/cancel", ""))
   })
 }
 
@@ -483,6 +501,93 @@ test "a tender can be canceled until closing, and its bids are then never opened
     expect division.get(tender).text_at("stage") == "canceled"
     expect division.get("{tender}/ranking/1").status() == 409
   })
+}
+
+// The next test takes generated steps on two tenders, both on the server and in a plain model.
+type Firm = ann | bo | cy
+type Lot = Int where 0 <= it <= 1
+
+type Step =
+  | offer(Lot, Firm, Plan, is_dear: Bool)
+  | withdraw(Lot, Firm)
+  | set_approval(Firm, Bool)
+  | crash
+
+type Steps = List<Step> where it.size <= 16
+
+// Each plan closes AB1 between these minutes.
+table Plan  | from: Int | until: Int | disruption: Money {
+  night     | 0         | 120        | 0
+  peak      | 420       | 540        | 143.50
+  too_short | 0         | 119        | 0
+}
+
+data Offer { lot: Lot, firm: Firm, plan: Plan, price: Money }
+
+test "the ranking has each contractor's last good bid, whatever came before" (steps: Steps) {
+  set_time_limit(2m)
+  with_server(() => {
+    division = log_in("division")
+    (lots, clients) =
+      ([publish(division), publish(division)], Firm.all.map(it => contractor(division, it.name)))
+    var offers = List<Offer>(), is_approved = [true; 3]  // The oldest offer is first.
+    for step in steps {
+      wait(1s)
+      match step {
+        :offer(lot, firm, plan, is_dear) => {
+          price: Money = if is_dear { 1043.50 } else { 900 }
+          status = if not is_approved[Int(firm)] {
+            403
+          } else if plan is :too_short {
+            422
+          } else {
+            200
+          }
+
+          expect bid(clients[Int(firm)], lots[lot], price, [closed("AB1", plan.from, plan.until)])
+              .status()
+            == status
+          if status == 200 {
+            offers.retain(it => (it.lot, it.firm) != (lot, firm))
+            offers.push(Offer { lot, firm, plan, price })
+          }
+        }
+        :withdraw(lot, firm) => {
+          status = if offers.any(it => (it.lot, it.firm) == (lot, firm)) { 204 } else { 404 }
+          expect clients[Int(firm)].delete("{lots[lot]}/bid").status() == status
+          offers.retain(it => (it.lot, it.firm) != (lot, firm))
+        }
+        :set_approval(firm, approves) => {
+          path = "/contractors/{firm.name}"
+          _ = if approves { division.put(path, "") } else { division.delete(path) }
+          is_approved[Int(firm)] = approves
+        }
+        :crash => {
+          kill()
+          start([])
+        }
+      }
+    }
+
+    move_clock(1h)
+    for lot, tender in lots {
+      wait_for_ranking(division, tender)
+      expect_ranking(division, tender, offers.filter(it => it.lot == lot))
+    }
+  })
+}
+
+fn expect_ranking(client: TestClient, tender: Str, offers: [Offer]) {
+  best_first = offers.sorted_by(it => (it.price + it.plan.disruption, it.plan.disruption))
+  expect ranked_names(client, tender) == best_first.map(it => it.firm.name).join(" ")
+  for at, offer in best_first {
+    shown = client.get("{tender}/ranking/{at + 1}")
+    expect shown.text_at("contractor") == offer.firm.name
+    expect shown.json_at("price") == "{offer.price}"
+    expect shown.json_at("closures")
+      == json.encode([closed("AB1", offer.plan.from, offer.plan.until)])
+    expect shown.json_at("total") == "{offer.price + offer.plan.disruption}"
+  }
 }
 
 fn publish_closing_in(division: TestClient, delay: Duration) -> Text {

@@ -131,6 +131,10 @@ test "a tender closes once, on time" {
   extended = Tender { title: "Rails", closes_at: closes_at + 1h }
   expect broken_rule(with_bid(), "division", early, state => state.tenders.put("t", extended))
     .contains("on time")
+  expect broken_rule(ranked(), "division", closes_at, state => state.tenders.remove("t"))
+    .contains("on time")
+  expect broken_by_move(ranked(), closes_at, :ranked([])).contains("on time")
+  expect broken_by_move(with_bid(), closes_at, :ranked([anns_score])).contains("on time")
 }
 
 test "a bid is judged once" {
