@@ -65,6 +65,24 @@ test "a flawed tender is refused, and the reply says where" {
   })
 }
 
+test "a tender closes after it's published, and no later than its window opens" {
+  with_server(() => {
+    division = log_in("division")
+    for (closes_at, status) in [
+      ("2027-03-01T09:00:00.000Z", 422),
+      ("2027-03-01T09:01:00.000Z", 201),
+      ("2035-06-04T10:00:00.000Z", 201),
+      ("2035-06-04T10:00:00.001Z", 422),
+    ] {
+      reply = division.post("/tenders", tender_json(closes_at).replace(`"from": 0`, `"from": 600`))
+      expect reply.status() == status
+      if status == 201 {
+        expect division.get("/tenders/{reply.text_at("id")}").text_at("closes_at") == closes_at
+      }
+    }
+  })
+}
+
 test "contractors can read what was published, newest first, even after a crash" {
   with_server(() => {
     (division, ann) = (log_in("division"), sign_up("ann"))
@@ -123,6 +141,7 @@ test "a contractor can replace or withdraw its bid until closing" {
     expect bid(ann, tender, 600, at_night).status() == 409
     expect ann.delete("{tender}/bid").status() == 409
     expect ann.get("{tender}/bid").json_at("price") == "700.00"
+    expect ann.get("{tender}/bid").json_at("closures") == json.encode(in_the_peak)
   })
 }
 
@@ -280,6 +299,7 @@ test "a tie goes to less disruption and then the earlier seal, and a new bid is 
     sealed_at = clients[1].get("{tender}/bid").text_at("sealed_at")
     close(division, tender)
     expect ranked_names(division, tender) == "cy ann bo di"
+    expect sealed_at.starts_with("2027-03-01T09:00:0")
     expect division.get("{tender}/ranking/3").text_at("sealed_at") == sealed_at
   })
 }
@@ -364,12 +384,15 @@ test "the winner is billed for its overruns, and a new report replaces the bill"
     expect bo.get("{tender}/bill").status() == 404
 
     // Bo planned to be done at 120, and ran on into the peak.
+    wait(1h)
     for _ in 0..2 {
       expect report(division, tender, [closed("AB1", 0, 495)]).status() == 200
     }
 
     bill = bo.get("{tender}/bill")
     expect bill.text_at("contractor") == "bo"
+    expect bill.text_at("reported_at").starts_with("2027-03-01T11:0")
+    expect bill.json_at("closures") == `[{"track":"AB1","from":0,"until":495}]`
     expect bill.json_at("overruns") == `[{"track":"AB1","from":120,"until":495}]`
     expect bill.json_at("fee") == "3750.00" and bill.json_at("extra_disruption") == "143.50"
     expect bill.json_at("total") == "3893.50"
