@@ -1,5 +1,5 @@
 // The stored data, and the rules that every change to it has to pass.
-part outcomes
+part proved_rules
 
 import error
 import server/private_rows { Private }

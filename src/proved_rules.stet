@@ -1,4 +1,4 @@
-// What each saved result has to be. `State.rules` has these proved for every change.
+// The rules that `State.rules` has proved for every change. They never run, so they cost nothing.
 part of state
 
 import ./running
