@@ -68,15 +68,29 @@ Trains are served in the order that they're ready to leave a station, and then i
 A train never makes up time, and is charged for its lateness at its last station. If its waits would add up to more than `longest_wait`, it's canceled where it stands, and is charged the cancellation alone.
 
 ## What's proved, checked and tested
-Proved, trusting the store and sign-in:
-- In an evaluation, opposing trains are never on one track at once, trains keep their headway, and none is on a closed track. Which train goes when, and so how late it is, is only tested, against a minute-by-minute model.
-- Published terms and closing times never change, and nor does a bid's disruption once it's judged. That each plan is judged by its own tender's terms is only tested.
-- Every saved bid closes each track for as long as its work requires. That a good plan is accepted is only tested.
-- A disruption charge is the sum of its listed delays and cancellations, and is what the published rates give for each train's outcome.
-- A bid can be changed only by its contractor, and only before closing. Until then no route can read it for anyone else. That nobody can even tell that it exists is only tested.
-- Ranking puts the scores that it's given in order of price plus disruption, and loses none.
-- Only the winner is billed, and only it and the division can read the bill. A bill is never negative, is zero with no overruns, and has no minute that the plan booked or that wasn't reported. That it has every other reported minute once, and the right extra disruption, is only tested.
+The proofs trust the store and sign-in, and are about calls that return. So it's only tested that nothing panics, and that every tender does get ranked.
 
-Checked at every change: only the division approves, publishes, cancels or bills, and a ranking has every bid, at its sealed price and judged disruption.
+**Running the trains.** It's proved that:
+- Opposing trains are never on one track at once, trains keep the published headway, and none is on a closed track.
+- A train that arrives has crossed each section of its route, on one of that section's tracks, and is as late as it left the last. A canceled one has run the legs up to the station that's named. The tracks have no other passages.
+- No train is early, makes up time, waits longer than `longest_wait` or is on two tracks at once.
+- A disruption has one line for each late or canceled train, with its name, its minutes or station, and the charge at its class's rates. Its charge is the sum of those lines.
 
-Also only tested: the checks on terms, tie-breaks, what the replies show, crashes and disk faults during bidding and closing, bids that race the closing, and the largest tender.
+Which train goes first and on which track, and so how late it is and whether it had to be canceled, is only tested, against a minute-by-minute model.
+
+**Checking input.** It's proved that:
+- The check of a plan passes just those that do all the work, on the line's tracks and in the window, with no minute of a track booked twice. Each job then gets as many different minutes as it needs.
+- The check of terms passes just those whose line, charges, timetable and work fit together, and `POST /tenders` saves nothing until its terms have passed. It's only tested that a timetable with conflicts of its own is refused, and that every train whose stations and legs match is found a route.
+
+**What's saved.** It's proved, for every route and the closing job, that:
+- Each tender has terms, and closes no later than their window opens. Its terms and closing time never change.
+- A bid can be changed only by its contractor, and only before closing. It passes the check of a plan, and has the time of its last change.
+- A bid is judged once, after closing, by running its own tender's timetable through its own plan.
+- A ranking has every bid once, at its sealed price and judged disruption. The lowest total is first, and ties go as NOTES.md says. It never changes.
+- Only the winner is billed. Each reported minute outside its plan is charged the fee once, and no other minute is. The rest of the bill is what those overruns add to the disruption that it was ranked on. A bill is never negative, and is zero with no overruns.
+
+It's checked at every change that only the division approves, publishes, cancels or bills. It's only tested that a good request is accepted, that what's saved is what was sent, and that replies show what's saved.
+
+**Secrets.** It's proved that no route can look inside a bid for anyone else before closing, or inside a bill for anyone but the winner and the division. Nor does any read's reply or refusal depend on whether there is one. That covers the reads that src/privacy.stet lists, which is all of today's, and trusts each handler to send what its reply function returns. That writes give nothing away is only tested, and how long a reply takes isn't covered.
+
+Also only tested: crashes and disk faults during bidding and closing, bids that race the closing, and the largest tender.
