@@ -1,6 +1,6 @@
 // These tests run the real server on a simulated network, disk and clock, which starts at 09:00 on
 // 2027-03-01.
-import json
+import json { Json }
 import sim
 import tasks
 import server/access_test { Customer }
@@ -435,6 +435,44 @@ test "a report needs the division, a winner, and closures that could have happen
 
     // An overrun may go on after the window has ended.
     expect report(division, tender, [closed("AB1", 1440, 1441)]).json_at("total") == "10.00"
+  })
+}
+
+// Ann wins a tender with this plan. Its window is the whole of the 366 days.
+fn tender_won_with(division: TestClient, plan: [Closure]) -> Text {
+  body = tender_json().replace(`"until": 1440`, `"until": 527040`)
+  tender = "/tenders/{division.post("/tenders", body).text_at("id")}"
+  expect bid(contractor(division, "ann"), tender, 900, plan).status() == 200
+  close(division, tender)
+  tender
+}
+
+// This isn't a Closure, so that what a test can send isn't limited by the server's own type.
+data Span is Json { track: Text, from: Int, until: Int }
+
+fn span(track: Str, from: Int, until: Int) -> Span { Span { track, from, until } }
+
+fn report_spans(division: TestClient, tender: Str, spans: [Span]) -> Reply {
+  division.put("{tender}/actual", json.object().put("closures", spans).finish())
+}
+
+test "an overrun is billed before the first minute of the terms, and after the last" {
+  with_server(() => {
+    division = log_in("division")
+    tender = tender_won_with(division, [closed("AB1", 0, 60), closed("AB1", 526_980, 527_040)])
+    (actual, total) =
+      each((span("AB1", -30, 60), "300.00"), (span("AB1", 526_980, 527_045), "50.00"))
+    bill = report_spans(division, tender, [actual])
+    expect bill.status() == 200 and bill.json_at("total") == total
+  })
+}
+
+test "a winner whose plan has 1,000 closures is billed for one more" {
+  with_server(() => {
+    division = log_in("division")
+    plan = List.filled_by(1000, i => closed("AB1", 1000 + 100 * i, 1060 + 100 * i))
+    bill = report(division, tender_won_with(division, plan), plan + [closed("AB2", 0, 7)])
+    expect bill.status() == 200 and bill.json_at("total") == "70.00"
   })
 }
 
