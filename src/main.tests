@@ -476,6 +476,32 @@ test "a winner whose plan has 1,000 closures is billed for one more" {
   })
 }
 
+type Start = Int where 0 <= it <= 527_040 - 120
+type Slip = Int where 0 <= it <= 527_040
+type Unplanned = Int where 0 <= it <= 1999
+
+test "wherever a plan lies, each minute that its winner strays from it is billed" (
+  starts: Start,
+  early: Slip,
+  late: Slip,
+  unplanned: Unplanned,
+) {
+  set_time_limit(2m)
+  with_server(() => {
+    division = log_in("division")
+    tender = tender_won_with(division, [closed("AB1", starts, starts + 120)])
+    actual = List.filled_by(unplanned, i => span("BC1", starts + 2 * i, starts + 2 * i + 1))
+      + [span("AB1", starts - early, starts + 120 + late)]
+    bill = report_spans(division, tender, actual)
+    expect bill.status() == 200
+    expect bill.json_at("fee") == "{10 * (early + late + unplanned)}.00"
+
+    // The same closures can be tried, to see what they did to the trains.
+    expect division.post("{tender}/trial", json.object().put("closures", actual).finish()).status()
+      == 200
+  })
+}
+
 test "a contractor who lost can't tell that the winner has been billed" {
   set_time_limit(5m)
   two_worlds.run(with_server, worlds => {
