@@ -62,6 +62,8 @@ All but the first two rows need `Authorization: Bearer TOKEN`. A refusal has an 
 - `work`: how many `minutes` each track has to be closed, counting only closures of at least `shortest_closure`.
 - `window`: when a plan may close tracks. A plan has up to 1,000 closures.
 
+A report or a trial has up to 2,000 closures. They may lie up to 366 days outside the terms' times, so a track that was closed half an hour before `starts_at` is `"from": -30`.
+
 ## How trains run
 Trains are served in the order that they're ready to leave a station, and then in the timetable's order. Each takes whichever track of the section lets it leave soonest. It goes after the trains already given that track, at least a headway behind one going its way, or a headway after an opposing one has left. It has to be clear of the track before a closure begins.
 

@@ -8,7 +8,7 @@ import ./access
 import ./disruption { Disruption }
 import ./money { Money }
 import ./overruns { Bill, bill_for }
-import ./plans { Closure, Closures }
+import ./plans { ActualClosures, Closure }
 import ./ranking { Score }
 import ./state { database, Report, State }
 
@@ -23,7 +23,7 @@ pub fn add_routes(edit router: http.Router<Text>) {
 pub data BillView is Json {
   contractor: Text,
   reported_at: Moment,
-  closures: Closures,
+  closures: ActualClosures,
   overruns: List<Closure>,
   disruption: Disruption,
   planned_disruption: Money,
@@ -47,7 +47,7 @@ fn view(winner: Score, report: Report) -> BillView {
   }
 }
 
-data NewReport is Json { closures: Closures }
+data NewReport is Json { closures: ActualClosures }
 
 // A report has every closure so far, and replaces the last one, so that no overrun is billed twice.
 fn report_closures(division: Staff<Text>, request: Request, id: Str, new: NewReport) -> Response {

@@ -168,6 +168,7 @@ test "a plan is refused if it's outside the window, off the line or offers a min
     sealed = bid(ann, tender, 900, at_night)
     unfair: List<(List<Closure>, Text)> = [
       ([closed("AB1", 1321, 1441)], "closures[0]"),
+      ([closed("AB1", -1, 120)], "closures[0]"),
       ([closed("AB1", 0, 60), closed("AB1", 0, 60)], "closures[1]"),
       ([closed("AB1", 0, 120), closed("XY1", 0, 9)], "closures[1].track"),
     ]

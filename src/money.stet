@@ -1,5 +1,5 @@
-// Amounts of money, in the division's one currency. The limits keep every total within the 15
-// digits that any JSON reader holds exactly.
+// Amounts of money, in the division's one currency. The limits keep every total under 30 trillion,
+// where even a JSON reader that uses 64-bit floats gets the cents right.
 
 pub type Money = Decimal(2)
 

@@ -2,15 +2,21 @@
 part proofs/plans
 
 import json { Json }
-import ./terms { flaw, Job, max_closures, Minute, Name, Terms }
+import ./terms { flaw, Job, max_closures, Name, Terms, year }
+
+// A plan has to keep to its window, but what really happens may begin sooner or end later.
+pub type ClosureTime = Int where -year <= it <= 2 * year
 
 // Trains may use the track up to `from`, and again at `until`.
-pub data Closure { track: Name, from: Minute, until: Minute }
+pub data Closure { track: Name, from: ClosureTime, until: ClosureTime }
   where from < until, "must end after it begins"
 
 pub Closure is Json
 
 pub type Closures = List<Closure> where it.size <= max_closures
+
+// There's room for the whole of the largest plan, and as many closures again that weren't planned.
+pub type ActualClosures = List<Closure> where it.size <= 2 * max_closures
 
 pub fn Closure.minutes(self) -> Int { @until - @from }
 
@@ -52,7 +58,7 @@ pub spec fn is_fair(terms: Terms, plan: [Closure]) -> Bool {
 }
 
 // Fails unless the closures are of the line's tracks, and no two of one track overlap.
-pub fn check_closures(terms: Terms, closures: Closures) {
+pub fn check_closures(terms: Terms, closures: ActualClosures) {
   claim succeeds == (are_on_line(terms, closures) and not books_twice(closures))
 
   tracks = terms.tracks()

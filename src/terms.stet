@@ -5,9 +5,11 @@ import error
 import json { Json }
 import ./money { PerMinute, PerTrain }
 
+pub const year = 366 * 24 * 60
+
 // Every time in a timetable or a plan counts minutes from the terms' `starts_at`, for up to a year.
-pub type Minute = Int where 0 <= it <= 366 * 24 * 60
-pub type Length = Int where 1 <= it <= 366 * 24 * 60
+pub type Minute = Int where 0 <= it <= year
+pub type Length = Int where 1 <= it <= year
 pub type Headway = Int where 1 <= it <= 60
 pub type Wait = Int where 0 <= it <= 24 * 60
 

@@ -4,7 +4,7 @@ import json { Json }
 import server/http { Request, SignedIn }
 import server/verbs { Verbs }
 import ./disruption { Disruption }
-import ./plans { Closures }
+import ./plans { ActualClosures }
 import ./running { run_trains }
 import ./state { database, State }
 import ./track { Passage }
@@ -15,7 +15,7 @@ pub fn add_routes(edit router: http.Router<Text>) {
   })
 }
 
-pub data Trial is Json { closures: Closures }
+pub data Trial is Json { closures: ActualClosures }
 pub data TrialResult is Json { disruption: Disruption, tracks: Map<Text, List<Passage>> }
 
 fn try_closures(_: SignedIn<Text>, request: Request, id: Str, trial: Trial) -> TrialResult {

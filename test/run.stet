@@ -67,6 +67,18 @@ fn early_closures(offset: Int) -> List<Closure> {
   })
 }
 
+// The most that can be reported, with each closure in a gap of `early_closures(0)`.
+fn early_overruns() -> List<Closure> { early_closures(1) + early_closures(3) }
+
+// Every track is closed for as long as can be reported.
+fn longest_overruns() -> List<Closure> {
+  List.filled_by(8 * sections, i => Closure {
+    track: name("track", i),
+    from: -year,
+    until: 2 * year,
+  })
+}
+
 fn year_long_closures() -> List<Closure> {
   List.filled_by(closures, i => Closure { track: name("track", i), from: 0, until: year })
 }
@@ -135,7 +147,7 @@ fn main() {
     ann,
     "POST",
     "/tenders/{id}/trial",
-    json.object().put("closures", early_closures(0)).finish(),
+    json.object().put("closures", early_overruns()).finish(),
   )
 
   deadline = Clock.monotonic() + 60s
@@ -149,7 +161,9 @@ fn main() {
 
   for (actual, total) in [
     (early_closures(2), "10000000.00"),
+    (early_overruns(), "20000000.00"),
     (year_long_closures(), "6270390000000.00"),
+    (longest_overruns(), "26297910000000.00"),
   ] {
     _ = call(
       division,
