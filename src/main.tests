@@ -114,6 +114,19 @@ test "the division approves contractors and revokes its approval" {
   })
 }
 
+fn join_as(name: Str) -> Reply {
+  anonymous()
+    .post("/join", json.object().put("name", name).put("password", "a long password").finish())
+}
+
+test "an email address is refused as a name, since it couldn't be approved" {
+  with_server(() => {
+    reply = join_as(each("bids@rail.example", "Rail@Work"))
+    expect reply.status() == 400
+    expect reply.text_at("error") == "bad_name" and reply.text_at("field") == "name"
+  })
+}
+
 fn contractor(division: TestClient, name: Str) -> TestClient {
   client = sign_up(name)
   expect division.put("/contractors/{name}", "").status() == 204
