@@ -127,6 +127,31 @@ test "an email address is refused as a name, since it couldn't be approved" {
   })
 }
 
+// Letters, and the marks that mean something in a path or an address.
+const name_parts: List<Text> = ["a", "É", " ", ".", "@", "/", "\\", "%", "?", "#", "+", ":"]
+
+type NamePart = Int where 0 <= it < 12
+type Spelling = List<NamePart> where it.size <= 5
+
+test "whoever can join can be approved, bid and be revoked" (spelling: Spelling) {
+  set_time_limit(2m)
+  with_server(() => {
+    name = spelling.map(at => name_parts[at]).join("")
+    (division, joined) = (log_in("division"), join_as(name))
+    if joined.status() == 400 {
+      expect joined.text_at("error") == "bad_name"
+      return
+    }
+
+    (client, tender) = (as_user("firm").with_login(joined), publish(division))
+    path = "/contractors/{name.percent_encode()}"
+    expect division.put(path, "").status() == 204
+    expect bid(client, tender, 900, at_night).status() == 200
+    expect division.delete(path).status() == 204
+    expect bid(client, tender, 800, at_night).status() == 403
+  })
+}
+
 fn contractor(division: TestClient, name: Str) -> TestClient {
   client = sign_up(name)
   expect division.put("/contractors/{name}", "").status() == 204
