@@ -31,4 +31,5 @@ SPEC.md is a short brief. These choices change who wins or what they pay, so the
 - A contractor whose approval is revoked can't seal another bid, but those that it has sealed stand unless it withdraws them.
 - The bids on a canceled tender are never opened.
 - Any closure outside the plan is an overrun, including an early start or another track.
+- A name can't have an @ after its first character, since the service can't confirm an email address.
 - Accounts can't be deleted, since their bids are part of the record.

@@ -1,4 +1,5 @@
 // Signing up and logging in. An account can't be deleted, since its bids are part of the record.
+import error
 import server/http { Anyone, NoLimit, Request, Response, SignedIn }
 import server/members
 import server/verbs { Verbs }
@@ -16,7 +17,17 @@ pub fn add_routes(edit router: http.Router<Text>) {
 
 // server/members limits these two itself.
 fn join(_: Anyone<NoLimit>, request: Request) -> Response {
-  members.sign_up_by_name(request, database)
+  login = members.login_in(request, "name")
+  members.sign_up_and_log_in(request, login, database, (_, member) => {
+    // The division approves a contractor by name. An email address isn't found until it has been
+    // confirmed, and this service sends no mail.
+    if member.unconfirmed {
+      refusal = error.bad_request("can't look like an email address", code: "bad_name")
+      fail error.with_field(refusal, "name")
+    }
+
+    member.to_member().to_response()
+  })
 }
 
 fn log_in(_: Anyone<NoLimit>, request: Request) -> Response {

@@ -127,6 +127,14 @@ test "an email address is refused as a name, since it couldn't be approved" {
   })
 }
 
+test "a firm can join under its own name" {
+  with_server(() => {
+    name = each("Smith & Sons", "Müller Gleisbau", "100% Rail Co.")
+    expect join_as(name).text_at("name") == name
+    expect log_in("division").put("/contractors/{name.percent_encode()}", "").status() == 204
+  })
+}
+
 // Letters, and the marks that mean something in a path or an address.
 const name_parts: List<Text> = ["a", "É", " ", ".", "@", "/", "\\", "%", "?", "#", "+", ":"]
 
