@@ -63,6 +63,7 @@ pub fn bill_for(terms: Terms, plan: [Closure], planned: Disruption, actual: [Clo
 
   claim result.fee == terms.overrun_fee * result.overruns.sum(it => it.until - it.from)
   claim result.extra_disruption == max(result.disruption.charge - planned.charge, 0)
+  claim result.total() == result.fee + max(result.disruption.charge - planned.charge, 0)
 
   // The division never pays for an overrun, and a winner with none pays nothing.
   claim result.total() >= 0
