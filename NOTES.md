@@ -3,6 +3,12 @@
 ## Open questions
 SPEC.md is a short brief. These choices change who wins or what they pay, so the owner should confirm them.
 
+- **Should a bill count planned closures that didn't happen?** It does, so it can charge for canceling trains that ran. With example/terms.json, a winner plans AB1 for 420–540, but closes AB1 for 420–450 and then AB2 for 450–540. That really causes 143.50 of delay. The bill takes both tracks as closed, and charges 5,856.50 for two cancellations, besides the fee. It could instead compare the reported closures with and without their overruns, which here charges 143.50. But a winner who only moved its work would then pay for disruption that it was already ranked on.
+- **May a plan gain by closures that it doesn't need?** It can. Closing a track that has no work may cancel a cheap train that would have held up a dear one, and so win at a higher price. The winner can then leave that track open, and pays nothing for the worse disruption that follows. The alternatives are to refuse closures of tracks with no work, or to bill any disruption beyond the plan's, even with no overrun.
+- **May a train pass one that's waiting for a closure to end?** Not on the same track. If the only open track closes for 120–125, a slow train due over it at 100–130 waits until 125. An express due at 105–115 goes after it, and may be canceled, though the track stood empty. Letting it through would lower some plans' totals.
+- **Should a timetable name each train's track?** It doesn't, and trains choose without looking ahead, so a rare workable timetable is refused. On two tracks with a headway of 2, that happens to outbound trains at 20–30, 20–40 and 40–60, with an inbound one at 40–60.
+- **May the division reject a winner?** It can't, even if it has revoked that contractor or the only bid is absurdly high, and it can't cancel after closing. The alternatives are a highest price in the terms, or passing the award to the next bid.
+- **Does the division run the server?** Bids are sealed against callers only. Whoever runs it can read them in the data folder, and the log shows which account bid and when. If that's the division, it needs a neutral host.
 - **What is a long wait?** Each tender sets it, and a train's waits at all stations count together.
 - **May a cancellation cost less than a delay?** Then blocking the line could beat keeping trains moving, so such charges are refused.
 - **What does an overrun cost?** A fee for each minute outside the plan, plus the extra disruption. Without the fee, an overrun past the end of the timetable would be free. Handing a track back early earns no credit.

@@ -89,10 +89,10 @@ Which train goes first and on which track, and so how late it is and whether it 
 - A bid can be changed only by its contractor, and only before closing. It passes the check of a plan, and has the time of its last change.
 - A bid is judged once, after closing, by running its own tender's timetable through its own plan.
 - A ranking has every bid once, at its sealed price and judged disruption. The lowest total is first, and ties go as NOTES.md says. It never changes.
-- Only the winner is billed. Each reported minute outside its plan is charged the fee once, and no other minute is. The rest of the bill is what those overruns add to the disruption that it was ranked on. A bill is never negative, and is zero with no overruns.
+- Only the winner is billed. Each reported minute outside its plan is charged the fee once, and no other minute is. The rest of the bill is what those overruns add to the disruption that it was ranked on. That takes the whole plan as closed, even parts that weren't, so it can exceed what the trains really suffered (see NOTES.md). A bill is never negative, and is zero with no overruns.
 
 It's checked at every change that only the division approves, publishes, cancels or bills. It's only tested that a good request is accepted, that what's saved is what was sent, and that replies show what's saved.
 
-**Secrets.** It's proved that no route can look inside a bid for anyone else before closing, or inside a bill for anyone but the winner and the division. Nor does any read's reply or refusal depend on whether there is one. That covers the reads that src/privacy.stet lists, which is all of today's, and trusts each handler to send what its reply function returns. That writes give nothing away is only tested, and how long a reply takes isn't covered.
+**Secrets.** It's proved that no route can look inside a bid for anyone else before closing, or inside a bill for anyone but the winner and the division. Nor does any read's reply or refusal depend on whether there is one. That covers the reads that src/privacy.stet lists, which is all of today's, and trusts each handler to send what its reply function returns. That writes give nothing away is only tested, and how long a reply takes isn't covered. Nothing is secret from whoever can read the server's data folder.
 
 Also only tested: crashes and disk faults during bidding and closing, bids that race the closing, and the largest tender.
