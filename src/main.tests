@@ -469,6 +469,61 @@ test "a winner isn't billed again for the disruption that it was ranked on" {
   })
 }
 
+// Ann wins the sample tender with this plan.
+fn sample_won_with(division: TestClient, plan: [Closure]) -> Text {
+  tender = publish(division)
+  expect bid(contractor(division, "ann"), tender, 900, plan).status() == 200
+  close(division, tender)
+  tender
+}
+
+const no_disruption = `{"delays":[],"cancellations":[],"charge":0.00}`
+
+// Returns a bill's fee, extra disruption and total.
+fn amounts(bill: Reply) -> Text {
+  "{bill.json_at("fee")} + {bill.json_at("extra_disruption")} = {bill.json_at("total")}"
+}
+
+test "a winner who switches tracks isn't billed for canceling trains that ran" {
+  with_server(() => {
+    division = log_in("division")
+    tender = sample_won_with(division, in_the_peak)
+    bill = report(division, tender, [closed("AB1", 420, 450), closed("AB2", 450, 540)])
+    expect amounts(bill) == "900.00 + 0.00 = 900.00"
+    expect bill.json_at("planned_disruption") == "143.50"
+    expect bill.json_at("disruption")
+      == `{"delays":[{"train":"L2","minutes":7,"charge":143.50}],`
+        + `"cancellations":[],"charge":143.50}`
+  })
+}
+
+test "a winner who overruns pays for what the trains suffered beyond its plan" {
+  with_server(() => {
+    division = log_in("division")
+    actual = [closed("AB1", 420, 450), closed("AB1", 470, 497), closed("AB2", 470, 497)]
+    bill = report(division, sample_won_with(division, in_the_peak), actual)
+    expect amounts(bill) == "270.00 + 1802.50 = 2072.50"
+    expect bill.json_at("overruns") == json.encode([closed("AB2", 470, 497)])
+    expect bill.json_at("disruption")
+      == `{"delays":[{"train":"X1","minutes":17,"charge":1700.00},`
+        + `{"train":"L2","minutes":12,"charge":246.00}],"cancellations":[],"charge":1946.00}`
+  })
+}
+
+test "a bill lists no train if none was held, and that saving doesn't reduce the fee" {
+  with_server(() => {
+    division = log_in("division")
+    tender = sample_won_with(division, in_the_peak)
+    moved = report(division, tender, at_night)
+    expect moved.json_at("disruption") == no_disruption
+    expect amounts(moved) == "1200.00 + 0.00 = 1200.00"
+
+    early = report(division, tender, [closed("AB1", 420, 450)])
+    expect early.json_at("disruption") == no_disruption and early.json_at("overruns") == "[]"
+    expect amounts(early) == "0.00 + 0.00 = 0.00"
+  })
+}
+
 test "a report needs the division, a winner, and closures that could have happened" {
   with_server(() => {
     division = log_in("division")
