@@ -10,7 +10,7 @@ import server/scenarios {
 }
 import server/two_worlds
 import ./money { Money }
-import ./plans { Closure }
+import ./plans { Closure, overlap }
 import ./samples { closed }
 
 with scenarios
@@ -638,6 +638,31 @@ test "a trial shows each train's passage, and the disruption that a bid is later
 
     close(division, tender)
     expect division.get("{tender}/ranking/2").json_at("disruption") == tried.json_at("disruption")
+  })
+}
+
+// A closure of one of the sample's four tracks, around the time that its trains run.
+type SampleTrack = Int where 0 <= it <= 3
+type NearThePeak = Int where 440 <= it <= 520
+type AnHourOrLess = Int where 1 <= it <= 60
+type PeakClosures = List<(SampleTrack, NearThePeak, AnHourOrLess)> where it.size <= 6
+
+test "a bill lists just what a trial of the reported closures shows" (
+  plan_ends: NearThePeak,
+  drawn: PeakClosures,
+) {
+  set_time_limit(2m)
+  var actual = List<Closure>()
+  for (track, from, minutes) in drawn {
+    closure = closed(["AB1", "AB2", "BC1", "BC2"][track], from, from + minutes)
+    if not actual.any(it => overlap(it, closure)) { actual.push(closure) }
+  }
+
+  with_server(() => {
+    division = log_in("division")
+    tender = sample_won_with(division, [closed("AB1", plan_ends - 120, plan_ends)])
+    expect report(division, tender, actual).json_at("disruption")
+      == trial(division, tender, actual).json_at("disruption")
   })
 }
 

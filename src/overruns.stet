@@ -54,16 +54,22 @@ pub fn bill_for(terms: Terms, plan: [Closure], planned: Disruption, actual: [Clo
     }
   }
 
-  claim result.disruption
-    == if result.overruns.is_empty() {
-      planned
-    } else {
-      Disruption.of(terms, running.run_trains(terms, plan + result.overruns).outcomes)
-    }
+  // The bill lists what the reported closures do to the trains, whatever the plan was.
+  claim result.disruption == Disruption.of(terms, running.run_trains(terms, actual).outcomes)
 
   claim result.fee == terms.overrun_fee * result.overruns.sum(it => it.until - it.from)
-  claim result.extra_disruption == max(result.disruption.charge - planned.charge, 0)
-  claim result.total() == result.fee + max(result.disruption.charge - planned.charge, 0)
+  claim result.extra_disruption
+    == if result.overruns.is_empty() {
+      0
+    } else {
+      max(result.disruption.charge - planned.charge, 0)
+    }
+
+  claim result.total() == result.fee + result.extra_disruption
+
+  // A saving never reduces the fee, and nobody pays for more than the trains suffered.
+  claim result.total() >= result.fee
+  claim if planned.charge >= 0 { result.total() <= result.fee + result.disruption.charge }
 
   // The division never pays for an overrun, and a winner with none pays nothing.
   claim result.total() >= 0
