@@ -3,7 +3,6 @@
 ## Open questions
 SPEC.md is a short brief. These choices change who wins or what they pay, so the owner should confirm them.
 
-- **Should a bill count planned closures that didn't happen?** It does, so it can charge for canceling trains that ran. With example/terms.json, a winner plans AB1 for 420–540, but closes AB1 for 420–450 and then AB2 for 450–540. That really causes 143.50 of delay. The bill takes both tracks as closed, and charges 5,856.50 for two cancellations, besides the fee. It could instead compare the reported closures with and without their overruns, which here charges 143.50. But a winner who only moved its work would then pay for disruption that it was already ranked on.
 - **May a plan gain by closures that it doesn't need?** It can. Closing a track that has no work may cancel a cheap train that would have held up a dear one, and so win at a higher price. The winner can then leave that track open, and pays nothing for the worse disruption that follows. The alternatives are to refuse closures of tracks with no work, or to bill any disruption beyond the plan's, even with no overrun.
 - **May a train pass one that's waiting for a closure to end?** Not on the same track. If the only open track closes for 120–125, a slow train due over it at 100–130 waits until 125. An express due at 105–115 goes after it, and may be canceled, though the track stood empty. Letting it through would lower some plans' totals.
 - **Should a timetable name each train's track?** It doesn't, and trains choose without looking ahead, so a rare workable timetable is refused. On two tracks with a headway of 2, that happens to outbound trains at 20–30, 20–40 and 40–60, with an inbound one at 40–60.
@@ -11,7 +10,7 @@ SPEC.md is a short brief. These choices change who wins or what they pay, so the
 - **Does the division run the server?** Bids are sealed against callers only. Whoever runs it can read them in the data folder, and the log shows which account bid and when. If that's the division, it needs a neutral host.
 - **What is a long wait?** Each tender sets it, and a train's waits at all stations count together.
 - **May a cancellation cost less than a delay?** Then blocking the line could beat keeping trains moving, so such charges are refused.
-- **What does an overrun cost?** A fee for each minute outside the plan, plus the extra disruption. Without the fee, an overrun past the end of the timetable would be free. Handing a track back early earns no credit.
+- **What does an overrun cost?** A fee for each minute outside the plan, plus the extra disruption. Without the fee, an overrun past the end of the timetable would be free. Handing a track back early never reduces the fee.
 - **Who may bid?** Only contractors whom the division has approved. The best bid wins with no further step, so otherwise any stranger could win with a price of zero.
 - **Who sees the bids after closing?** Anyone with an account sees every price and plan, so that the ranking can be checked.
 - **Who says what really happened?** The division does. It may correct its report at any time, and there is no appeal. A report isn't compared with today's date.
@@ -24,6 +23,7 @@ SPEC.md is a short brief. These choices change who wins or what they pay, so the
 5. Nobody else sees my bid before closing, not even the division, and nobody changes it afterward.
 6. The lowest price plus disruption wins, and no bid is left out of the ranking.
 7. Only the winner pays for overruns, once, and only if a track was closed outside its plan.
+8. A bill lists only the delays and cancellations that the reported closures cause, and is zero when there's no overrun.
 
 ## Other rules
 - A timetable is refused unless every train runs on time with no track closed, so that no contractor pays for its conflicts.
@@ -37,5 +37,6 @@ SPEC.md is a short brief. These choices change who wins or what they pay, so the
 - A contractor whose approval is revoked can't seal another bid, but those that it has sealed stand unless it withdraws them.
 - The bids on a canceled tender are never opened.
 - Any closure outside the plan is an overrun, including an early start or another track.
+- A saved bill stays as it is until a new report replaces it, even if an earlier build worked it out by other rules.
 - A name can't have an @ after its first character, since the service can't confirm an email address.
 - Accounts can't be deleted, since their bids are part of the record.

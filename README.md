@@ -69,6 +69,9 @@ Trains are served in the order that they're ready to leave a station, and then i
 
 A train never makes up time, and is charged for its lateness at its last station. If its waits would add up to more than `longest_wait`, it's canceled where it stands, and is charged the cancellation alone.
 
+## Bills
+A bill's `disruption` is what the reported closures cause, just as a trial of them shows. Each minute that a track is closed outside the plan is an overrun, and adds to the `fee`. If there's an overrun, the winner also pays `extra_disruption`, which is what `disruption` exceeds `planned_disruption` by. So it doesn't pay again for what it was ranked on, and a saving never reduces the fee. With no overrun the total is zero, whatever happened to the trains.
+
 ## What's proved, checked and tested
 The proofs trust the store and sign-in, and are about calls that return. So it's only tested that nothing panics, and that every tender does get ranked.
 
@@ -89,7 +92,7 @@ Which train goes first and on which track, and so how late it is and whether it 
 - A bid can be changed only by its contractor, and only before closing. It passes the check of a plan, and has the time of its last change.
 - A bid is judged once, after closing, by running its own tender's timetable through its own plan.
 - A ranking has every bid once, at its sealed price and judged disruption. The lowest total is first, and ties go as NOTES.md says. It never changes.
-- Only the winner is billed. Each reported minute outside its plan is charged the fee once, and no other minute is. The rest of the bill is what those overruns add to the disruption that it was ranked on. That takes the whole plan as closed, even parts that weren't, so it can exceed what the trains really suffered (see NOTES.md). A bill is never negative, and is zero with no overruns.
+- Only the winner is billed. Each reported minute outside its plan is charged the fee once, and no other minute is. A bill lists what the reported closures do to the trains. With an overrun, the rest of its total is what that exceeds the disruption that the winner was ranked on, if anything. A bill is never less than its fee, and is zero with no overruns.
 
 It's checked at every change that only the division approves, publishes, cancels or bills. It's only tested that a good request is accepted, that what's saved is what was sent, and that replies show what's saved.
 

@@ -8,7 +8,7 @@ import ./running
 pub data Bill {
   overruns: List<Closure>,
   fee: Money,
-  disruption: Disruption,  // from the plan and its overruns together
+  disruption: Disruption,  // what the reported closures caused
   extra_disruption: Money,
 }
 
@@ -33,8 +33,7 @@ spec fn times_closed(closures: [Closure], track: Str, minute: Int) -> Int {
   closures.count(it => covers(it, track, minute))
 }
 
-// Bills a winner whose `plan` was judged to cause `planned`, and who really closed `actual`. The
-// whole plan is run again with the overruns, so handing a track back early earns no credit.
+// Bills a winner whose `plan` was judged to cause `planned`, and who really closed `actual`.
 pub fn bill_for(terms: Terms, plan: [Closure], planned: Disruption, actual: [Closure]) -> Bill {
   // No minute is billed that the plan booked, or that wasn't reported.
   claim every overrun in result.overruns {
@@ -76,14 +75,15 @@ pub fn bill_for(terms: Terms, plan: [Closure], planned: Disruption, actual: [Clo
   claim if result.overruns.is_empty() { result.total() == 0 }
 
   overruns = actual.flat_map(closure => unbooked_parts(closure, plan))
-  disruption = if overruns.is_empty() {
-    planned
+  disruption = Disruption.caused_by(terms, actual)
+
+  // Closing less than was planned can happen to put trains in a dearer order, and isn't an overrun.
+  extra_disruption = if overruns.is_empty() {
+    0
   } else {
-    Disruption.caused_by(terms, plan + overruns)
+    max(disruption.charge - planned.charge, 0)
   }
 
-  // A longer closure can happen to put trains in a cheaper order.
-  extra_disruption = max(disruption.charge - planned.charge, 0)
   fee = terms.overrun_fee * overruns.sum(it => it.minutes())
   Bill { overruns, fee, disruption, extra_disruption }
 }

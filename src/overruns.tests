@@ -23,10 +23,14 @@ test "the disruption that the bid was ranked on isn't charged again" {
   expect bill([closed("AB1", 420, 540)], [closed("AB1", 420, 545)]).total() == 50
 }
 
-test "an early finish doesn't pay for an overrun elsewhere" {
+test "an early finish offsets the disruption of an overrun elsewhere, but not its fee" {
   plan = [closed("AB1", 420, 540)]
   moved = bill(plan, [closed("BC1", 470, 480), closed("BC2", 470, 480)])
+  expect moved.disruption.charge == 205
   expect moved.fee == 200 and moved.extra_disruption == 61.50
+
+  helped = bill(plan, [closed("BC1", 470, 471), closed("BC2", 470, 471)])
+  expect helped.disruption.charge == 20.50 and helped.total() == 20
 }
 
 test "an overrun that happens to help the trains still costs its fee" {
@@ -37,6 +41,16 @@ test "an overrun that happens to help the trains still costs its fee" {
   lucky = bill(plan, plan + [closed("BC1", 400, 440), closed("BC2", 400, 440)], terms)
   expect lucky.disruption.charge < Disruption.caused_by(terms, plan).charge
   expect lucky.total() == 800
+}
+
+test "with no overrun nothing is owed, even if the trains suffer more than was planned" {
+  // The plan would have canceled L2 at Cedar. It runs instead, and holds up the express.
+  var terms = samples.terms()
+  terms.timetable[1].legs = [Leg { departs: 400, arrives: 410 }, Leg { departs: 479, arrives: 500 }]
+  plan = [closed("AB1", 420, 540), closed("BC1", 400, 440), closed("BC2", 400, 440)]
+  unlucky = bill(plan, plan[..1], terms)
+  expect Disruption.caused_by(terms, plan).charge == 1000 and unlucky.disruption.charge == 2200
+  expect unlucky.extra_disruption == 0 and unlucky.total() == 0
 }
 
 type Small = Int where 0 <= it <= 12
