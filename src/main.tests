@@ -12,6 +12,7 @@ import server/two_worlds
 import ./money { Money }
 import ./plans { Closure, overlap }
 import ./samples { closed }
+import ./terms { Leg, Terms }
 
 with scenarios
 
@@ -663,6 +664,62 @@ test "a bill lists just what a trial of the reported closures shows" (
     tender = sample_won_with(division, [closed("AB1", plan_ends - 120, plan_ends)])
     expect report(division, tender, actual).json_at("disruption")
       == trial(division, tender, actual).json_at("disruption")
+  })
+}
+
+fn publish_terms(division: TestClient, terms: Terms) -> Text {
+  body = tender_json().replace(samples.terms_json, json.encode(terms))
+  "/tenders/{division.post("/tenders", body).text_at("id")}"
+}
+
+// With AB1 closed, L2 takes AB2 just before X1 is due, and X1 is canceled.
+fn terms_with_slow_local() -> Terms {
+  var terms = samples.terms()
+  terms.timetable[1].legs = [Leg { departs: 460, arrives: 473 }, Leg { departs: 479, arrives: 509 }]
+  terms
+}
+
+// The last two hold L2 back until X1 has gone.
+const with_needless_closures = [
+  closed("AB1", 420, 540),
+  closed("BC1", 455, 465),
+  closed("BC2", 455, 465),
+]
+
+test "a dearer bid can't win by closing tracks that have no work" {
+  with_server(() => {
+    division = log_in("division")
+    (ann, bo) = (contractor(division, "ann"), contractor(division, "bo"))
+    tender = publish_terms(division, terms_with_slow_local())
+    expect bid(ann, tender, 10_000, in_the_peak).status() == 200
+    sealed = bid(bo, tender, 14_000, in_the_peak)
+
+    refused = bid(bo, tender, 14_000, with_needless_closures)
+    expect refused.status() == 422
+    expect refused.text_at("error") == "no_work" and refused.text_at("field") == "closures[1].track"
+    expect bo.get("{tender}/bid").body == sealed.body
+
+    close(division, tender)
+    expect ranked_names(division, tender) == "ann bo"
+    for (rank, total) in [(1, "15000.00"), (2, "19000.00")] {
+      judged = division.get("{tender}/ranking/{rank}")
+      expect judged.json_at("total") == total
+      expect judged.json_at("disruption.cancellations")
+        == `[{"train":"X1","at":"Ash","charge":5000.00}]`
+    }
+  })
+}
+
+test "a trial may close tracks that have no work, and a bid of just those still omits the work" {
+  with_server(() => {
+    division = log_in("division")
+    (bo, tender) = (contractor(division, "bo"), publish_terms(division, terms_with_slow_local()))
+    tried = trial(bo, tender, with_needless_closures)
+    expect tried.status() == 200
+    expect tried.json_at("disruption")
+      == `{"delays":[{"train":"L2","minutes":13,"charge":266.50}],`
+        + `"cancellations":[],"charge":266.50}`
+    expect bid(bo, tender, 14_000, [closed("AB2", 420, 540)]).text_at("error") == "omits_work"
   })
 }
 
