@@ -47,9 +47,16 @@ spec fn are_on_line(terms: Terms, closures: [Closure]) -> Bool {
   }
 }
 
+spec fn closes_only_for_work(terms: Terms, plan: [Closure]) -> Bool {
+  every closure in plan {
+    any job in terms.work { job.track == closure.track }
+  }
+}
+
 // The plans that a contractor may bid with.
 pub spec fn is_fair(terms: Terms, plan: [Closure]) -> Bool {
   does_all_work(terms, plan)
+    and closes_only_for_work(terms, plan)
     and not books_twice(plan)
     and are_on_line(terms, plan)
     and every closure in plan {

@@ -41,3 +41,24 @@ test "closures are on the line and in the window" {
   expect refusal([closed("AB1", 10, 131)], terms) == "closures[0]: is outside the window"
   expect refusal([closed("XY1", 10, 130)], terms) == "closures[0].track: isn't on the line"
 }
+
+const sample_tracks: List<Name> = ["AB1", "AB2", "BC1", "BC2"]
+
+type SampleTrack = Int where 0 <= it <= 3
+type FewTracks = List<SampleTrack> where it.size <= 8
+
+test "a plan that does the work is refused at its first closure of a track with no job" (
+  worked_on: FewTracks,
+  closing: FewTracks,
+) {
+  var terms = samples.terms()
+  terms.work = Set.of(worked_on)
+    .map(track => Job { track: sample_tracks[track], minutes: 1, shortest_closure: 1 })
+  var plan = List<Closure>()
+  for at, track in closing + worked_on { plan.push(closed(sample_tracks[track], at, at + 1)) }
+
+  expect refusal(plan, terms) == match closing.find_where(track => not worked_on.has(track)) {
+    some(at) => "closures[{at}].track: has no job in the terms"
+    none => ""
+  }
+}
