@@ -3,7 +3,6 @@
 ## Open questions
 SPEC.md is a short brief. These choices change who wins or what they pay, so the owner should confirm them.
 
-- **May a plan gain by closures that it doesn't need?** It can. Closing a track that has no work may cancel a cheap train that would have held up a dear one, and so win at a higher price. The winner can then leave that track open, and pays nothing for the worse disruption that follows. The alternatives are to refuse closures of tracks with no work, or to bill any disruption beyond the plan's, even with no overrun.
 - **May a train pass one that's waiting for a closure to end?** Not on the same track. If the only open track closes for 120–125, a slow train due over it at 100–130 waits until 125. An express due at 105–115 goes after it, and may be canceled, though the track stood empty. Letting it through would lower some plans' totals.
 - **Should a timetable name each train's track?** It doesn't, and trains choose without looking ahead, so a rare workable timetable is refused. On two tracks with a headway of 2, that happens to outbound trains at 20–30, 20–40 and 40–60, with an inbound one at 40–60.
 - **May the division reject a winner?** It can't, even if it has revoked that contractor or the only bid is absurdly high, and it can't cancel after closing. The alternatives are a highest price in the terms, or passing the award to the next bid.
@@ -24,13 +23,14 @@ SPEC.md is a short brief. These choices change who wins or what they pay, so the
 6. The lowest price plus disruption wins, and no bid is left out of the ranking.
 7. Only the winner pays for overruns, once, and only if a track was closed outside its plan.
 8. A bill lists only the delays and cancellations that the reported closures cause, and is zero when there's no overrun.
+9. No bid is accepted that closes a track with no work.
 
 ## Other rules
 - A timetable is refused unless every train runs on time with no track closed, so that no contractor pays for its conflicts.
 - A tender has to close no later than its window opens. It has at least one job, and at most one for each track.
 - A plan is rejected when it's sent, so it can be mended before closing. The contractor's earlier bid stands.
 - Two closures of one track can't overlap, in a plan or a report. Two that touch count separately toward `shortest_closure`.
-- A plan may close tracks that have no work, and pays for their disruption.
+- A plan gets `no_work` only if it has no other flaw. A bid that an earlier build sealed stands and is ranked, even if it closes a track with no job.
 - If tracks are equally soon, a train going the way that the line is listed takes the first, and an opposing one takes the last.
 - Stations hold any number of waiting trains. A train that will be canceled holds up no other while it waits.
 - Equal totals go to the plan that disrupts less, then to the bid that was sealed first, then by name. Replacing a bid seals it anew.

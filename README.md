@@ -62,7 +62,9 @@ All but the first two rows need `Authorization: Bearer TOKEN`. A refusal has an 
 - `work`: how many `minutes` each track has to be closed, counting only closures of at least `shortest_closure`.
 - `window`: when a plan may close tracks. A plan has up to 1,000 closures.
 
-A report or a trial has up to 2,000 closures. They may lie up to 366 days outside the terms' times, so a track that was closed half an hour before `starts_at` is `"from": -30`.
+A plan may close only tracks that have a job. Otherwise it gets 422 with the code `no_work`, and `field` names the first such closure's track. It may close a track with a job for longer than the job needs. That can still change the order of trains, so a plan can lower its disruption with minutes that the winner then leaves open, at no charge.
+
+A report or a trial has up to 2,000 closures, of any track of the line. They may lie up to 366 days outside the terms' times, so a track that was closed half an hour before `starts_at` is `"from": -30`.
 
 ## How trains run
 Trains are served in the order that they're ready to leave a station, and then in the timetable's order. Each takes whichever track of the section lets it leave soonest. It goes after the trains already given that track, at least a headway behind one going its way, or a headway after an opposing one has left. It has to be clear of the track before a closure begins.
@@ -84,12 +86,12 @@ The proofs trust the store and sign-in, and are about calls that return. So it's
 Which train goes first and on which track, and so how late it is and whether it had to be canceled, is only tested, against a minute-by-minute model.
 
 **Checking input.** It's proved that:
-- The check of a plan passes just those that do all the work, on the line's tracks and in the window, with no minute of a track booked twice. Each job then gets as many different minutes as it needs.
+- The check of a plan passes just those that do all the work, close only tracks of the line that have a job, and keep to the window, with no minute of a track booked twice. Each job then gets as many different minutes as it needs.
 - The check of terms passes just those whose line, charges, timetable and work fit together, and `POST /tenders` saves nothing until its terms have passed. It's only tested that a timetable with conflicts of its own is refused, and that every train whose stations and legs match is found a route.
 
 **What's saved.** It's proved, for every route and the closing job, that:
 - Each tender has terms, and closes no later than their window opens. Its terms and closing time never change.
-- A bid can be changed only by its contractor, and only before closing. It passes the check of a plan, and has the time of its last change.
+- A bid can be changed only by its contractor, and only before closing. It passes the check of a plan when it's sealed, and has the time of its last change.
 - A bid is judged once, after closing, by running its own tender's timetable through its own plan.
 - A ranking has every bid once, at its sealed price and judged disruption. The lowest total is first, and ties go as NOTES.md says. It never changes.
 - Only the winner is billed. Each reported minute outside its plan is charged the fee once, and no other minute is. A bill lists what the reported closures do to the trains. With an overrun, the rest of its total is what that exceeds the disruption that the winner was ranked on, if anything. A bill is never less than its fee, and is zero with no overruns.

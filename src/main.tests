@@ -12,7 +12,7 @@ import server/two_worlds
 import ./money { Money }
 import ./plans { Closure, overlap }
 import ./samples { closed }
-import ./terms { Leg, Terms }
+import ./terms { Job, Leg, Terms }
 
 with scenarios
 
@@ -37,6 +37,11 @@ fn tender_json(closes_at: Str = "2027-03-01T10:00:00Z") -> Text {
 // Returns the path of a new tender, which closes at 10:00.
 fn publish(division: TestClient) -> Text {
   "/tenders/{division.post("/tenders", tender_json()).text_at("id")}"
+}
+
+fn publish_terms(division: TestClient, terms: Terms) -> Text {
+  body = tender_json().replace(samples.terms_json, json.encode(terms))
+  "/tenders/{division.post("/tenders", body).text_at("id")}"
 }
 
 test "only the division publishes a tender" {
@@ -278,10 +283,15 @@ fn close(client: TestClient, tender: Str) {
 
 // Returns a tender on which each lower price comes with more disruption, and then Ann, Bo and Cy.
 fn tender_with_bids(division: TestClient) -> (Text, List<TestClient>) {
+  // AB2 has a job too, so that Cy may block the line. The others do it after the trains have gone.
+  var terms = samples.terms()
+  terms.work.push(Job { track: "AB2", minutes: 1, shortest_closure: 1 })
+  second_job = [closed("AB2", 600, 601)]
+
   (tender, clients) =
-    (publish(division), ["ann", "bo", "cy"].map(name => contractor(division, name)))
-  expect bid(clients[0], tender, 9900, in_the_peak).status() == 200
-  expect bid(clients[1], tender, 10_000, at_night).status() == 200
+    (publish_terms(division, terms), ["ann", "bo", "cy"].map(name => contractor(division, name)))
+  expect bid(clients[0], tender, 9900, in_the_peak[..] + second_job).status() == 200
+  expect bid(clients[1], tender, 10_000, at_night[..] + second_job).status() == 200
   expect bid(clients[2], tender, 5000, [closed("AB1", 0, 511), closed("AB2", 0, 511)]).status()
     == 200
   (tender, clients)
@@ -665,11 +675,6 @@ test "a bill lists just what a trial of the reported closures shows" (
     expect report(division, tender, actual).json_at("disruption")
       == trial(division, tender, actual).json_at("disruption")
   })
-}
-
-fn publish_terms(division: TestClient, terms: Terms) -> Text {
-  body = tender_json().replace(samples.terms_json, json.encode(terms))
-  "/tenders/{division.post("/tenders", body).text_at("id")}"
 }
 
 // With AB1 closed, L2 takes AB2 just before X1 is due, and X1 is canceled.

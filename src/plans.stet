@@ -100,6 +100,11 @@ pub fn check_plan(terms: Terms, plan: Closures) {
       code: "omits_work",
     )
   }
+
+  // Such a closure could put the trains in a cheaper order, and then never be made.
+  if plan.find_where(closure => terms.work.all(job => job.track != closure.track)) is some(at) {
+    fail flaw("closures[{at}].track", "has no job in the terms", code: "no_work")
+  }
 }
 
 pub fn is_acceptable(terms: Terms, plan: Closures) -> Bool {

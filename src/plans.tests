@@ -9,10 +9,11 @@ fn refusal(plan: Closures, terms: Terms = samples.terms()) -> Text {
 
 const omits_work = "closures: work[0] needs 120 minutes, in closures of at least 60"
 
-test "the work may be done at once or in shifts, with other tracks closed too" {
+test "the work may be done at once or in shifts, and its track closed for longer than it needs" {
   expect refusal([closed("AB1", 0, 120)]) == ""
   expect refusal([closed("AB1", 1380, 1440), closed("AB1", 0, 60)]) == ""
-  expect refusal([closed("AB1", 0, 60), closed("AB1", 60, 120), closed("AB2", 0, 9)]) == ""
+  expect refusal([closed("AB1", 0, 60), closed("AB1", 60, 120), closed("AB1", 200, 209)]) == ""
+  expect refusal([closed("AB1", 0, 1440)]) == ""
 }
 
 test "a plan that omits required work is rejected" {
@@ -40,6 +41,15 @@ test "closures are on the line and in the window" {
   expect refusal([closed("AB1", 9, 130)], terms) == "closures[0]: is outside the window"
   expect refusal([closed("AB1", 10, 131)], terms) == "closures[0]: is outside the window"
   expect refusal([closed("XY1", 10, 130)], terms) == "closures[0].track: isn't on the line"
+}
+
+test "a track with no job is refused only if the plan has no other flaw" {
+  (work, needless) = (closed("AB1", 0, 120), closed("AB2", 0, 9))
+  expect refusal([needless, work]) == "closures[0].track: has no job in the terms"
+  expect refusal([needless, closed("AB1", 0, 119)]) == omits_work
+  expect refusal([needless, work, work]).starts_with("closures[2]: overlaps")
+  expect refusal([needless, work, closed("XY1", 0, 9)]) == "closures[2].track: isn't on the line"
+  expect refusal([needless, closed("AB1", 0, 1441)]) == "closures[1]: is outside the window"
 }
 
 const sample_tracks: List<Name> = ["AB1", "AB2", "BC1", "BC2"]

@@ -81,12 +81,13 @@ test "a bid has its true name and time" {
     .contains("name and time")
 }
 
-test "every bid does the required work, on the line and in the window, with no minute twice" {
+test "every bid closes tracks just for the work, on the line and in the window, with no minute twice" {
   plan: Closures = each(
     [closed("AB1", 0, 119)],
     [closed("AB1", 0, 60), closed("AB1", 0, 60)],
     [closed("AB1", 1321, 1441)],
     [closed("AB1", 0, 120), closed("XY1", 0, 9)],
+    [closed("AB1", 0, 120), closed("AB2", 0, 9)],
   )
 
   expect broken_rule(published(), "ann", early, state => seal(edit state, "ann", plan))

@@ -33,7 +33,8 @@ fn train(number: Int) -> Train {
   Train { name: name("train", number), class: "express", from, to, legs }
 }
 
-fn largest_tender(closes_at: Moment) -> Text {
+// Each of the first `jobs` tracks has a minute's work.
+fn largest_tender(closes_at: Moment, jobs: Size) -> Text {
   line = List.filled_by(sections, i => Section {
     from: name("station", i),
     to: name("station", i + 1),
@@ -49,7 +50,7 @@ fn largest_tender(closes_at: Moment) -> Text {
     .put("longest_wait", 1440)
     .object("charges", json.object().object("express", rate))
     .put("overrun_fee", 10_000)
-    .put("work", [Job { track: name("track", 0) }])
+    .put("work", List.filled_by(jobs, i => Job { track: name("track", i) }))
     .object("window", json.object().put("from", 0).put("until", year))
   json.object()
     .put("title", "Everything")
@@ -79,8 +80,8 @@ fn longest_overruns() -> List<Closure> {
   })
 }
 
-fn year_long_closures() -> List<Closure> {
-  List.filled_by(closures, i => Closure { track: name("track", i), from: 0, until: year })
+fn many_tracks_closed(until: Int) -> List<Closure> {
+  List.filled_by(closures, i => Closure { track: name("track", i), from: 0, until })
 }
 
 // Starts the server, and waits until it says that it's ready.
@@ -125,6 +126,18 @@ fn bid(api: web.Client, id: Str, price: Int, plan: [Closure]) {
   )
 }
 
+fn publish(division: web.Client, tender: Str) -> Text {
+  call(division, "POST", "/tenders", tender).at("id").text()
+}
+
+fn wait_for_ranking(api: web.Client, id: Str) {
+  deadline = Clock.monotonic() + 60s
+  while call(api, "GET", "/tenders/{id}").at("stage").text() != "ranked" {
+    if Clock.monotonic() > deadline { panic("the tender wasn't ranked") }
+    _ = tasks.sleep(1s)
+  }
+}
+
 fn check(what: Str, found: json.Node, expected: Str) {
   if found.json() != expected { panic("{what} is {found.json()}, and not {expected}") }
 }
@@ -136,9 +149,13 @@ fn main() {
   _ = call(division, "PUT", "/contractors/ann")
   _ = call(division, "PUT", "/contractors/bo")
 
-  id = call(division, "POST", "/tenders", largest_tender(Clock.now() + 15s)).at("id").text()
+  // A plan can have all of its closures on one track only if no other has a job.
+  id = publish(division, largest_tender(Clock.now() + 15s, jobs: 1))
   bid(ann, id, 1_000_000_000_000, early_closures(0))
-  bid(bo, id, 1, year_long_closures())
+
+  wide = publish(division, largest_tender(Clock.now() + 15s, jobs: closures))
+  bid(ann, wide, 1_000_000_000_000, many_tracks_closed(until: 1))
+  bid(bo, wide, 1, many_tracks_closed(until: year))
 
   _ = exec.stop(server, :kill, 0s)
   server = start()
@@ -150,19 +167,17 @@ fn main() {
     json.object().put("closures", early_overruns()).finish(),
   )
 
-  deadline = Clock.monotonic() + 60s
-  while call(ann, "GET", "/tenders/{id}").at("stage").text() != "ranked" {
-    if Clock.monotonic() > deadline { panic("the tender wasn't ranked") }
-    _ = tasks.sleep(1s)
+  for tender in [id, wide] {
+    wait_for_ranking(ann, tender)
+    check("the winner", call(ann, "GET", "/tenders/{tender}/ranking").at("winner"), `"ann"`)
   }
 
-  check("the winner", call(ann, "GET", "/tenders/{id}/ranking").at("winner"), `"ann"`)
-  check("Bo's total", call(ann, "GET", "/tenders/{id}/ranking/2").at("total"), "1000000000001.00")
+  check("Bo's total", call(ann, "GET", "/tenders/{wide}/ranking/2").at("total"), "1000000000001.00")
 
   for (actual, total) in [
     (early_closures(2), "10000000.00"),
     (early_overruns(), "20000000.00"),
-    (year_long_closures(), "6270390000000.00"),
+    (many_tracks_closed(until: year), "6270390000000.00"),
     (longest_overruns(), "26297910000000.00"),
   ] {
     _ = call(
