@@ -10,9 +10,9 @@ import server/scenarios {
 }
 import server/two_worlds
 import ./money { Money }
-import ./plans { Closure, overlap }
+import ./plans { Closure, ClosureTime, overlap }
 import ./samples { closed }
-import ./terms { Job, Leg, Terms }
+import ./terms { Job, Leg, Name, Terms, Train }
 
 with scenarios
 
@@ -725,6 +725,49 @@ test "a trial may close tracks that have no work, and a bid of just those still 
       == `{"delays":[{"train":"L2","minutes":13,"charge":266.50}],`
         + `"cancellations":[],"charge":266.50}`
     expect bid(bo, tender, 14_000, [closed("AB2", 420, 540)]).text_at("error") == "omits_work"
+  })
+}
+
+// Tries an express on the one open track from Ash to Birch. A local is due over it at 100-130, and
+// has to wait for its closure, which ends at 125.
+fn try_express(from: Name, to: Name, leg: Leg, closed_from: ClosureTime) -> Reply {
+  var terms = samples.terms()
+  terms.line = [terms.line[0]]
+  local = Leg { departs: 100, arrives: 130 }
+  terms.timetable = [
+    Train { name: "L1", class: "local", from: "Ash", to: "Birch", legs: [local] },
+    Train { name: "X2", class: "express", from, to, legs: [leg] },
+  ]
+
+  division = log_in("division")
+  closures = [closed("AB2", 0, 240), closed("AB1", closed_from, 125)]
+  tried = trial(division, publish_terms(division, terms), closures)
+  expect tried.json_at("disruption.delays") == `[{"train":"L1","minutes":25,"charge":512.50}]`
+  tried
+}
+
+test "an express goes ahead of a train that's waiting for a closure to end" {
+  with_server(() => {
+    tried = try_express("Ash", "Birch", Leg { departs: 105, arrives: 115 }, closed_from: 120)
+    expect tried.json_at("disruption.charge") == "512.50"
+    expect tried.json_at("tracks.AB1")
+      == `[{"train":"X2","direction":"outbound","enters":105,"leaves":115},`
+        + `{"train":"L1","direction":"outbound","enters":125,"leaves":155}]`
+  })
+}
+
+test "an express goes ahead only if the waiting train stays a headway behind it" {
+  with_server(() => {
+    clear = try_express("Birch", "Ash", Leg { departs: 113, arrives: 123 }, closed_from: 124)
+    expect clear.json_at("disruption.charge") == "512.50"
+
+    opposing = try_express("Birch", "Ash", Leg { departs: 114, arrives: 124 }, closed_from: 124)
+    expect opposing.json_at("disruption.charge") == "5512.50"
+    expect opposing.json_at("disruption.cancellations")
+      == `[{"train":"X2","at":"Birch","charge":5000.00}]`
+
+    same_way = try_express("Ash", "Birch", Leg { departs: 114, arrives: 124 }, closed_from: 124)
+    expect same_way.json_at("disruption.charge") == "512.50"
   })
 }
 
