@@ -1,5 +1,7 @@
 // A slow, plain model of how trains run, which ticks through the minutes and tries every slot. It
 // calls none of the code that it checks.
+import random
+import ./disruption { check_runs_on_time }
 import ./plans { Closure }
 import ./running { Outcome, run_trains }
 import ./samples
@@ -57,9 +59,10 @@ fn is_possible(trip: Trip, booked: [Trip], closures: [Closure], headway: Int) ->
     if closures.any(it => it.track == trip.track and it.from <= minute < it.until) { return false }
   }
 
-  booked.filter(it => it.track == trip.track).all(earlier => {
-    if earlier.step != trip.step { return trip.enters - earlier.leaves >= headway }
-    trip.enters - earlier.enters >= headway and trip.leaves - earlier.leaves >= headway
+  booked.filter(it => it.track == trip.track).all(other => {
+    (earlier, later) = if other.enters <= trip.enters { (other, trip) } else { (trip, other) }
+    if earlier.step != later.step { return later.enters - earlier.leaves >= headway }
+    later.enters - earlier.enters >= headway and later.leaves - earlier.leaves >= headway
   })
 }
 
@@ -106,13 +109,57 @@ fn World.play(self) -> (List<Outcome>, List<Trip>) {
   (positions.filter_map(it => it.outcome), booked)
 }
 
-test "every train and every track agrees with the model" (world: World) {
+fn expect_agreement(world: World) {
   run = run_trains(world.terms(), world.closures())
   (outcomes, trips) = world.play()
   expect run.outcomes == outcomes
   for name, track in run.tracks {
-    expected = trips.filter(it => it.track == name)
+    expected = trips.filter(it => it.track == name).sorted_by(it => it.enters)
     expect track.passages.map(it => (it.train, it.direction is :outbound, it.enters, it.leaves))
       == expected.map(it => (it.train, it.step > 0, it.enters, it.leaves))
   }
+}
+
+test "every train and every track agrees with the model" (world: World) { expect_agreement(world) }
+
+// A drawn World seldom has a gap ahead of a waiting train. These have many trains, on few tracks
+// that close often and briefly.
+fn crowded_world(seed: u64) -> World {
+  var rng = random.new(seed)
+  services = List.filled_by(rng.below(16), _ => Service {
+    from: rng.below(4),
+    to: rng.below(4),
+    starts: rng.below(41),
+    minutes: 1 + rng.below(12),
+    dwell: rng.below(4),
+  })
+
+  blocks = List.filled_by(rng.below(12), _ => Block {
+    section: 1 + rng.below(3),
+    track: 1 + rng.below(2),
+    from: rng.below(41),
+    minutes: rng.below(6),
+  })
+
+  World {
+    track_counts: [1 + rng.below(2), 1 + rng.below(2), 1 + rng.below(3)],
+    services,
+    blocks,
+    headway: 1 + rng.below(3),
+    longest_wait: rng.below(41),
+  }
+}
+
+test "a crowded line agrees with the model" (seed: u64) { expect_agreement(crowded_world(seed)) }
+
+// Whether each train can leave on time behind all that left before it, with no track closed.
+fn World.runs_on_time_in_turn(self) -> Bool {
+  unhindered = World { ..self, blocks: [], longest_wait: 0 }
+  (outcomes, trips) = unhindered.play()
+  outcomes.all(it => it is :arrived(0)) and trips.map(it => it.enters).is_sorted()
+}
+
+test "whether a timetable is accepted never rests on one train going ahead of another" (seed: u64) {
+  world = crowded_world(seed)
+  expect (check_runs_on_time(world.terms()) succeeds) == world.runs_on_time_in_turn()
 }

@@ -36,6 +36,21 @@ spec fn keeps_gap(
   }
 }
 
+// The same gap, for a train that goes first.
+spec fn leaves_gap(
+  behind: Passage,
+  direction: Direction,
+  enters: Int,
+  leaves: Int,
+  gap: Int,
+) -> Bool {
+  if behind.direction == direction {
+    enters + gap <= behind.enters and leaves + gap <= behind.leaves
+  } else {
+    leaves + gap <= behind.enters
+  }
+}
+
 pub type Track {
   pub readonly headway: Headway,
   pub readonly closures: List<Closure>,  // These may overlap.
@@ -70,14 +85,14 @@ pub fn Track.new(name: Str, closures: [Closure], headway: Headway) -> Track {
   Track { headway, closures: own.sorted_by(closure => closure.from) }
 }
 
-// Whether a train could enter at this minute, after those that have been given the track.
+// Whether a train could enter at this minute, without moving any that has been given the track.
 pub spec fn Track.has_room(self, direction: Direction, enters: Int, minutes: Int) -> Bool {
-  if @passages.last() is some(ahead)
-      and not keeps_gap(ahead, direction, enters, enters + minutes, @headway) {
-    return false
+  leaves = enters + minutes
+  is_open = every closure in @closures { misses(closure, enters, leaves) }
+  is_open and every other in @passages {
+    keeps_gap(other, direction, enters, leaves, @headway)
+      or leaves_gap(other, direction, enters, leaves, @headway)
   }
-
-  every closure in @closures { misses(closure, enters, enters + minutes) }
 }
 
 // Returns the first minute, from `ready` on, at which a train can start a trip of this length.
