@@ -3,7 +3,6 @@
 ## Open questions
 SPEC.md is a short brief. These choices change who wins or what they pay, so the owner should confirm them.
 
-- **May a train pass one that's waiting for a closure to end?** Not on the same track. If the only open track closes for 120–125, a slow train due over it at 100–130 waits until 125. An express due at 105–115 goes after it, and may be canceled, though the track stood empty. Letting it through would lower some plans' totals.
 - **Should a timetable name each train's track?** It doesn't, and trains choose without looking ahead, so a rare workable timetable is refused. On two tracks with a headway of 2, that happens to outbound trains at 20–30, 20–40 and 40–60, with an inbound one at 40–60.
 - **May the division reject a winner?** It can't, even if it has revoked that contractor or the only bid is absurdly high, and it can't cancel after closing. The alternatives are a highest price in the terms, or passing the award to the next bid.
 - **Does the division run the server?** Bids are sealed against callers only. Whoever runs it can read them in the data folder, and the log shows which account bid and when. If that's the division, it needs a neutral host.
@@ -24,6 +23,7 @@ SPEC.md is a short brief. These choices change who wins or what they pay, so the
 7. Only the winner pays for overruns, once, and only if a track was closed outside its plan.
 8. A bill lists only the delays and cancellations that the reported closures cause, and is zero when there's no overrun.
 9. No bid is accepted that closes a track with no work.
+10. A train leaves at the first minute at which it fits.
 
 ## Other rules
 - A timetable is refused unless every train runs on time with no track closed, so that no contractor pays for its conflicts.

@@ -67,7 +67,7 @@ A plan may close only tracks that have a job. Otherwise it gets 422 with the cod
 A report or a trial has up to 2,000 closures, of any track of the line. They may lie up to 366 days outside the terms' times, so a track that was closed half an hour before `starts_at` is `"from": -30`.
 
 ## How trains run
-Trains are served in the order that they're ready to leave a station, and then in the timetable's order. Each takes whichever track of the section lets it leave soonest. It goes after the trains already given that track, at least a headway behind one going its way, or a headway after an opposing one has left. It has to be clear of the track before a closure begins.
+Trains are served in the order that they're ready to leave a station, and then in the timetable's order. Each takes the first minute at which it fits on any track of the section. It may go ahead of trains already given that track, or between two of them, but never moves one. It fits if it's clear of every closure, and if of it and each other train on the track, the later keeps the headway: it enters and leaves at least a headway after one going its way, or enters a headway after an opposing one has left. A trial lists each track's passages in the order that they enter.
 
 A train never makes up time, and is charged for its lateness at its last station. If its waits would add up to more than `longest_wait`, it's canceled where it stands, and is charged the cancellation alone.
 

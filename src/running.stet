@@ -87,8 +87,8 @@ pub fn run_trains(terms: Terms, closures: [Closure]) -> Run {
     }
 
     edit chosen = tracks.get(name) else panic("every track of the line is there")
-    chosen.admit(train.name, direction, waiting.ready, minutes)
-    spec trip = Trip { track: name, passage: chosen.passages[chosen.passages.size - 1] }
+    position = chosen.admit(train.name, direction, waiting.ready, minutes)
+    spec trip = Trip { track: name, passage: chosen.passages[position] }
     spec journeys = journeys.with_item_at(waiting.train, journeys[waiting.train] + [trip])
     if train.legs.get(waiting.leg + 1) is some(next) {
       queue.push(

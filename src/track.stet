@@ -1,4 +1,4 @@
-// One track in an evaluation, which lets trains on in the order that they ask.
+// One track in an evaluation, which gives each train that asks the first gap that it fits.
 import json { Json }
 import ./plans { Closure }
 import ./terms { Direction, Headway, Length, Name }
@@ -53,8 +53,8 @@ spec fn leaves_gap(
 
 pub type Track {
   pub readonly headway: Headway,
-  pub readonly closures: List<Closure>,  // These may overlap.
-  pub readonly passages: List<Passage> = [],
+  pub readonly closures: List<Closure>,       // These may overlap.
+  pub readonly passages: List<Passage> = [],  // in the order that they enter
 }
   claim opposing_trains_never_meet(@passages)
   claim every passage in @passages {
@@ -102,31 +102,55 @@ pub fn Track.next_slot(self, direction: Direction, ready: Int, minutes: Length) 
   // No train waits longer than it has to.
   claim every sooner in ready..result { not @has_room(direction, sooner, minutes) }
 
-  var enters = ready
-  if @passages.last() is some(ahead) {
-    is_following = ahead.direction == direction
-    clear = if is_following { max(ahead.enters, ahead.leaves - minutes) } else { ahead.leaves }
-    enters = max(enters, clear + @headway)
+  // Of the trains that have entered by now, only the last can be in the way.
+  var enters = ready, next_train = max(@entered_by(ready) - 1, 0), next_closure = 0
+  loop {
+    if @closures.get(next_closure) is some(closure) and enters + minutes > closure.from {
+      enters = max(enters, closure.until)
+      next_closure += 1
+    } else if @passages.get(next_train) is some(other)
+        and enters > other.last_ahead(direction, minutes) - @headway {
+      enters = max(enters, other.first_behind(direction, minutes) + @headway)
+      next_train += 1
+    } else {
+      return enters
+    }
   }
-
-  for closure in @closures {
-    if enters + minutes <= closure.from { break }
-    enters = max(enters, closure.until)
-  }
-
-  enters
 }
 
-// Gives the train the next slot.
-pub fn Track.admit(edit self, train: Name, direction: Direction, ready: Int, minutes: Length) {
+// The last minute at which a trip could start and stay ahead of this one, if it needed no headway.
+fn Passage.last_ahead(self, direction: Direction, minutes: Length) -> Int {
+  if @direction == direction { min(@enters, @leaves - minutes) } else { @enters - minutes }
+}
+
+// The first minute at which a trip could start and stay behind this one, if it needed no headway.
+fn Passage.first_behind(self, direction: Direction, minutes: Length) -> Int {
+  if @direction == direction { max(@enters, @leaves - minutes) } else { @leaves }
+}
+
+// How many trains enter no later than this minute.
+fn Track.entered_by(self, minute: Int) -> Int {
+  @passages.partition_point(it => it.enters <= minute)
+}
+
+// Gives the train the next slot, and moves no other. Returns its position in `passages`.
+pub fn Track.admit(
+  edit self,
+  train: Name,
+  direction: Direction,
+  ready: Int,
+  minutes: Length,
+) -> Size {
   claim @closures == old @closures and @headway == old @headway
-  claim @passages.last() is some(added)
-    and @passages == old @passages + [added]
+  claim @passages.get(result) is some(added)
+    and @passages == (old @passages)[..result] + [added] + (old @passages)[result..]
     and added.train == train
     and added.direction == direction
     and added.enters == (old self).next_slot(direction, ready, minutes)
     and added.leaves == added.enters + minutes
 
   enters = @next_slot(direction, ready, minutes)
-  @passages.push(Passage { train, direction, enters, leaves: enters + minutes })
+  at = @entered_by(enters)
+  @passages.insert(at, Passage { train, direction, enters, leaves: enters + minutes })
+  at
 }

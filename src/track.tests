@@ -3,7 +3,7 @@ import ./samples { closed }
 // The slot on a track that an outbound train holds from 100 to 110, with a headway of 2.
 fn slot_after_a_train(direction: Direction, ready: Int, minutes: Length) -> Int {
   var track = Track("T", [], 2)
-  track.admit("first", :outbound, 100, 10)
+  _ = track.admit("first", :outbound, 100, 10)
   track.next_slot(direction, ready, minutes)
 }
 
@@ -13,6 +13,25 @@ test slot_after_a_train {
   :outbound, 100, 10 => 102
   :outbound, 100, 30 => 102
   :outbound, 100, 4  => 108
+}
+
+// The slot on a track that outbound trains hold for 100-110 and 130-140, with a headway of 2.
+fn slot_among_trains(direction: Direction, ready: Int, minutes: Length) -> Int {
+  var track = Track("T", [], 2)
+  for enters in [130, 100] { _ = track.admit("other", :outbound, enters, 10) }
+  track.next_slot(direction, ready, minutes)
+}
+
+test slot_among_trains {
+  :inbound, 88, 10  => 88
+  :inbound, 89, 10  => 112
+  :inbound, 89, 16  => 112
+  :inbound, 89, 17  => 142
+  :outbound, 98, 10 => 98
+  :outbound, 99, 5  => 107
+  :outbound, 98, 11 => 102
+  :outbound, 98, 36 => 102
+  :outbound, 98, 37 => 132
 }
 
 fn slot_among_closures(ready: Int, minutes: Length) -> Int {
