@@ -51,10 +51,18 @@ spec fn leaves_gap(
   }
 }
 
+// A train between these two would need a headway on each side.
+spec fn leave_no_room(ahead: Passage, behind: Passage, headway: Int) -> Bool {
+  not keeps_gap(ahead, behind.direction, behind.enters, behind.leaves, 2 * headway)
+}
+
 pub type Track {
   pub readonly headway: Headway,
   pub readonly closures: List<Closure>,       // These may overlap.
   pub readonly passages: List<Passage> = [],  // in the order that they enter
+  // For each passage, whether no train could fit between it and the one before. A search can then
+  // pass a long queue without weighing each train in it.
+  is_close_behind: List<Bool> = [],
 }
   claim opposing_trains_never_meet(@passages)
   claim every passage in @passages {
@@ -70,6 +78,10 @@ pub type Track {
         @headway,
       )
     }
+  }
+  claim @is_close_behind.size == @passages.size
+  claim every i in 1..@passages.size {
+    if @is_close_behind[i] { leave_no_room(@passages[i - 1], @passages[i], @headway) }
   }
   claim every j in 0..@closures.size {
     every i in 0..j { @closures[i].from <= @closures[j].from }
@@ -105,16 +117,18 @@ pub fn Track.next_slot(self, direction: Direction, ready: Int, minutes: Length) 
   // Of the trains that have entered by now, only the last can be in the way.
   var enters = ready, next_train = max(@entered_by(ready) - 1, 0), next_closure = 0
   loop {
-    if @closures.get(next_closure) is some(closure) and enters + minutes > closure.from {
+    while @closures.get(next_closure) is some(closure) and enters + minutes > closure.from {
       enters = max(enters, closure.until)
       next_closure += 1
-    } else if @passages.get(next_train) is some(other)
-        and enters > other.last_ahead(direction, minutes) - @headway {
-      enters = max(enters, other.first_behind(direction, minutes) + @headway)
-      next_train += 1
-    } else {
-      return enters
     }
+
+    other = @passages.get(next_train) else return enters
+    if enters + @headway <= other.last_ahead(direction, minutes) { return enters }
+
+    // It has to go behind that train, and the whole of the queue that follows it.
+    next_train += 1
+    while @is_close_behind.get(next_train) is some(true) { next_train += 1 }
+    enters = max(enters, @passages[next_train - 1].first_behind(direction, minutes) + @headway)
   }
 }
 
@@ -130,6 +144,7 @@ fn Passage.first_behind(self, direction: Direction, minutes: Length) -> Int {
 
 // How many trains enter no later than this minute.
 fn Track.entered_by(self, minute: Int) -> Int {
+  if @passages.last() is some(last) and last.enters <= minute { return @passages.size }
   @passages.partition_point(it => it.enters <= minute)
 }
 
@@ -151,6 +166,9 @@ pub fn Track.admit(
 
   enters = @next_slot(direction, ready, minutes)
   at = @entered_by(enters)
+  is_close = @passages.get(at - 1) is some(ahead)
+    and enters < ahead.first_behind(direction, minutes) + 2 * @headway
+  @is_close_behind.insert(at, is_close)
   @passages.insert(at, Passage { train, direction, enters, leaves: enters + minutes })
   at
 }

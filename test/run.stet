@@ -33,8 +33,20 @@ fn train(number: Int) -> Train {
   Train { name: name("train", number), class: "express", from, to, legs }
 }
 
+// These fill all eight tracks, with a train on each in every minute.
+fn rush_hour_train(number: Int) -> Train {
+  starts = 10_000 + number / 8
+  Train {
+    name: name("train", number),
+    class: "express",
+    from: name("station", 0),
+    to: name("station", legs_per_train),
+    legs: List.filled_by(legs_per_train, i => Leg { departs: starts + i, arrives: starts + i + 1 }),
+  }
+}
+
 // Each of the first `jobs` tracks has a minute's work.
-fn largest_tender(closes_at: Moment, jobs: Size) -> Text {
+fn largest_tender(closes_at: Moment, jobs: Size, make_train: fn(Int) -> Train) -> Text {
   line = List.filled_by(sections, i => Section {
     from: name("station", i),
     to: name("station", i + 1),
@@ -45,7 +57,7 @@ fn largest_tender(closes_at: Moment, jobs: Size) -> Text {
   terms = json.object()
     .put("starts_at", closes_at)
     .put("line", line)
-    .put("timetable", List.filled_by(trains, i => train(i)))
+    .put("timetable", List.filled_by(trains, i => make_train(i)))
     .put("headway", 1)
     .put("longest_wait", 1440)
     .object("charges", json.object().object("express", rate))
@@ -82,6 +94,16 @@ fn longest_overruns() -> List<Closure> {
 
 fn many_tracks_closed(until: Int) -> List<Closure> {
   List.filled_by(closures, i => Closure { track: name("track", i), from: 0, until })
+}
+
+// Each section holds the rush hour for a tenth of the longest wait, so every train joins a queue of
+// over a thousand at every station.
+fn longest_queues() -> List<Closure> {
+  List.filled_by(8 * legs_per_train, i => Closure {
+    track: name("track", i),
+    from: 0,
+    until: 10_000 + i / 8 + 144 * (i / 8 + 1),
+  })
 }
 
 // Starts the server, and waits until it says that it's ready.
@@ -150,12 +172,15 @@ fn main() {
   _ = call(division, "PUT", "/contractors/bo")
 
   // A plan can have all of its closures on one track only if no other has a job.
-  id = publish(division, largest_tender(Clock.now() + 15s, jobs: 1))
+  id = publish(division, largest_tender(Clock.now() + 15s, 1, train))
   bid(ann, id, 1_000_000_000_000, early_closures(0))
 
-  wide = publish(division, largest_tender(Clock.now() + 15s, jobs: closures))
+  wide = publish(division, largest_tender(Clock.now() + 15s, closures, train))
   bid(ann, wide, 1_000_000_000_000, many_tracks_closed(until: 1))
   bid(bo, wide, 1, many_tracks_closed(until: year))
+
+  busy = publish(division, largest_tender(Clock.now() + 15s, 8 * legs_per_train, rush_hour_train))
+  bid(ann, busy, 0, longest_queues())
 
   _ = exec.stop(server, :kill, 0s)
   server = start()
@@ -167,12 +192,22 @@ fn main() {
     json.object().put("closures", early_overruns()).finish(),
   )
 
-  for tender in [id, wide] {
+  for tender in [id, wide, busy] {
     wait_for_ranking(ann, tender)
     check("the winner", call(ann, "GET", "/tenders/{tender}/ranking").at("winner"), `"ann"`)
   }
 
   check("Bo's total", call(ann, "GET", "/tenders/{wide}/ranking/2").at("total"), "1000000000001.00")
+
+  // Every train is 1,440 minutes late.
+  queues = json.object().put("closures", longest_queues()).finish()
+  for reply in [
+    call(ann, "GET", "/tenders/{busy}/ranking/1"),
+    call(ann, "POST", "/tenders/{busy}/trial", queues),
+    call(division, "PUT", "/tenders/{busy}/actual", queues),
+  ] {
+    check("the queues' charge", reply.at("disruption").at("charge"), "144000000000.00")
+  }
 
   for (actual, total) in [
     (early_closures(2), "10000000.00"),
