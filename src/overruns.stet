@@ -74,7 +74,22 @@ pub fn bill_for(terms: Terms, plan: [Closure], planned: Disruption, actual: [Clo
   claim result.total() >= 0
   claim if result.overruns.is_empty() { result.total() == 0 }
 
-  overruns = actual.flat_map(closure => unbooked_parts(closure, plan))
+  var overruns = List<Closure>()
+  for at, closure in actual {
+    invariant every track: Text {
+      every minute: Int {
+        times_closed(overruns, track, minute)
+          == if times_closed(plan, track, minute) > 0 {
+            0
+          } else {
+            times_closed(actual[..at], track, minute)
+          }
+      }
+    }
+
+    overruns.append(unbooked_parts(closure, plan))
+  }
+
   disruption = Disruption.caused_by(terms, actual)
 
   // Closing less than was planned can happen to put trains in a dearer order, and isn't an overrun.

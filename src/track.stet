@@ -80,8 +80,10 @@ pub type Track {
     }
   }
   claim @is_close_behind.size == @passages.size
-  claim every i in 1..@passages.size {
-    if @is_close_behind[i] { leave_no_room(@passages[i - 1], @passages[i], @headway) }
+  claim every i in 0..@passages.size {
+    if @is_close_behind[i] {
+      i > 0 and leave_no_room(@passages[i - 1], @passages[i], @headway)
+    }
   }
   claim every j in 0..@closures.size {
     every i in 0..j { @closures[i].from <= @closures[j].from }
@@ -107,6 +109,10 @@ pub spec fn Track.has_room(self, direction: Direction, enters: Int, minutes: Int
   }
 }
 
+spec fn Track.has_no_room(self, direction: Direction, from: Int, until: Int, minutes: Int) -> Bool {
+  every enters in from..until { not @has_room(direction, enters, minutes) }
+}
+
 // Returns the first minute, from `ready` on, at which a train can start a trip of this length.
 pub fn Track.next_slot(self, direction: Direction, ready: Int, minutes: Length) -> Int {
   claim result >= ready and @has_room(direction, result, minutes)
@@ -117,7 +123,19 @@ pub fn Track.next_slot(self, direction: Direction, ready: Int, minutes: Length) 
   // Of the trains that have entered by now, only the last can be in the way.
   var enters = ready, next_train = max(@entered_by(ready) - 1, 0), next_closure = 0
   loop {
+    invariant enters >= ready and @has_no_room(direction, ready, enters, minutes)
+    invariant 0 <= next_closure <= @closures.size and 0 <= next_train <= @passages.size
+    invariant every i in 0..next_closure { @closures[i].until <= enters }
+    invariant next_train == 0
+      or keeps_gap(@passages[next_train - 1], direction, enters, enters + minutes, @headway)
+      or (next_train < @passages.size and @passages[next_train].enters <= ready)
+
+    spec earliest = enters
     while @closures.get(next_closure) is some(closure) and enters + minutes > closure.from {
+      invariant enters >= earliest and @has_no_room(direction, ready, enters, minutes)
+      invariant 0 <= next_closure <= @closures.size
+      invariant every i in 0..next_closure { @closures[i].until <= enters }
+
       enters = max(enters, closure.until)
       next_closure += 1
     }
@@ -127,7 +145,18 @@ pub fn Track.next_slot(self, direction: Direction, ready: Int, minutes: Length) 
 
     // It has to go behind that train, and the whole of the queue that follows it.
     next_train += 1
-    while @is_close_behind.get(next_train) is some(true) { next_train += 1 }
+    while @is_close_behind.get(next_train) is some(true) {
+      invariant 1 <= next_train <= @passages.size
+      invariant @has_no_room(
+        direction,
+        ready,
+        @passages[next_train - 1].first_behind(direction, minutes) + @headway,
+        minutes,
+      )
+
+      next_train += 1
+    }
+
     enters = max(enters, @passages[next_train - 1].first_behind(direction, minutes) + @headway)
   }
 }
@@ -143,7 +172,10 @@ fn Passage.first_behind(self, direction: Direction, minutes: Length) -> Int {
 }
 
 // How many trains enter no later than this minute.
-fn Track.entered_by(self, minute: Int) -> Int {
+fn Track.entered_by(self, minute: Int) -> Size {
+  claim result <= @passages.size
+  claim every i, passage in @passages { (i < result) == (passage.enters <= minute) }
+
   if @passages.last() is some(last) and last.enters <= minute { return @passages.size }
   @passages.partition_point(it => it.enters <= minute)
 }
