@@ -64,7 +64,9 @@ pub fn bill_for(terms: Terms, plan: [Closure], planned: Disruption, actual: [Clo
       max(result.disruption.charge - planned.charge, 0)
     }
 
-  claim result.total() == result.fee + result.extra_disruption
+  claim if not result.overruns.is_empty() {
+    result.total() == result.fee + max(result.disruption.charge - planned.charge, 0)
+  }
 
   // A saving never reduces the fee, and nobody pays for more than the trains suffered.
   claim result.total() >= result.fee

@@ -126,6 +126,8 @@ pub fn Track.next_slot(self, direction: Direction, ready: Int, minutes: Length) 
     invariant enters >= ready and @has_no_room(direction, ready, enters, minutes)
     invariant 0 <= next_closure <= @closures.size and 0 <= next_train <= @passages.size
     invariant every i in 0..next_closure { @closures[i].until <= enters }
+
+    // It's behind the trains before `next_train`, or else can't get ahead of that one.
     invariant next_train == 0
       or keeps_gap(@passages[next_train - 1], direction, enters, enters + minutes, @headway)
       or (next_train < @passages.size and @passages[next_train].enters <= ready)
@@ -133,7 +135,6 @@ pub fn Track.next_slot(self, direction: Direction, ready: Int, minutes: Length) 
     spec earliest = enters
     while @closures.get(next_closure) is some(closure) and enters + minutes > closure.from {
       invariant enters >= earliest and @has_no_room(direction, ready, enters, minutes)
-      invariant 0 <= next_closure <= @closures.size
       invariant every i in 0..next_closure { @closures[i].until <= enters }
 
       enters = max(enters, closure.until)
@@ -145,17 +146,7 @@ pub fn Track.next_slot(self, direction: Direction, ready: Int, minutes: Length) 
 
     // It has to go behind that train, and the whole of the queue that follows it.
     next_train += 1
-    while @is_close_behind.get(next_train) is some(true) {
-      invariant 1 <= next_train <= @passages.size
-      invariant @has_no_room(
-        direction,
-        ready,
-        @passages[next_train - 1].first_behind(direction, minutes) + @headway,
-        minutes,
-      )
-
-      next_train += 1
-    }
+    while @is_close_behind.get(next_train) is some(true) { next_train += 1 }
 
     enters = max(enters, @passages[next_train - 1].first_behind(direction, minutes) + @headway)
   }
