@@ -1,17 +1,7 @@
 # Notes
 
 ## Open questions
-SPEC.md is a short brief. These choices change who wins or what they pay, so the owner should confirm them.
-
-- **Should a timetable name each train's track?** It doesn't, and trains choose without looking ahead, so a rare workable timetable is refused. On two tracks with a headway of 2, that happens to outbound trains at 20–30, 20–40 and 40–60, with an inbound one at 40–60.
-- **May the division reject a winner?** It can't, even if it has revoked that contractor or the only bid is absurdly high, and it can't cancel after closing. The alternatives are a highest price in the terms, or passing the award to the next bid.
-- **Does the division run the server?** Bids are sealed against callers only. Whoever runs it can read them in the data folder, and the log shows which account bid and when. If that's the division, it needs a neutral host.
-- **What is a long wait?** Each tender sets it, and a train's waits at all stations count together.
-- **May a cancellation cost less than a delay?** Then blocking the line could beat keeping trains moving, so such charges are refused.
-- **What does an overrun cost?** A fee for each minute outside the plan, plus the extra disruption. Without the fee, an overrun past the end of the timetable would be free. Handing a track back early never reduces the fee.
-- **Who may bid?** Only contractors whom the division has approved. The best bid wins with no further step, so otherwise any stranger could win with a price of zero.
-- **Who sees the bids after closing?** Anyone with an account sees every price and plan, so that the ranking can be checked.
-- **Who says what really happened?** The division does. It may correct its report at any time, and there is no appeal. A report isn't compared with today's date.
+- **Should a tender that's `judging` during an upgrade be judged afresh?** It isn't, since a bid is judged once. If the new build runs trains differently, as when they began to go ahead of waiting ones, that ranking mixes the two ways. Judging takes seconds, so upgrade while no tender is at that stage.
 
 ## Rules that must always hold
 1. Opposing trains are never on the same track at once in an evaluation, and no train is on a closed track.
@@ -26,6 +16,10 @@ SPEC.md is a short brief. These choices change who wins or what they pay, so the
 10. A train leaves at the first minute at which it fits.
 
 ## Other rules
+- Each tender sets its own longest wait. Charges are refused if a cancellation costs less than that wait, since blocking the line could then beat keeping trains moving.
+- Only contractors whom the division has approved may bid, since the best bid wins with no further step.
+- Once a tender is ranked, anyone with an account sees every price and plan, so that the ranking can be checked.
+- The division alone says what really happened. It may correct its report at any time, and there is no appeal. A report isn't compared with today's date.
 - A timetable is refused unless every train runs on time with no track closed, so that no contractor pays for its conflicts.
 - A tender has to close no later than its window opens. It has at least one job, and at most one for each track.
 - A plan is rejected when it's sent, so it can be mended before closing. The contractor's earlier bid stands.
@@ -37,6 +31,6 @@ SPEC.md is a short brief. These choices change who wins or what they pay, so the
 - A contractor whose approval is revoked can't seal another bid, but those that it has sealed stand unless it withdraws them.
 - The bids on a canceled tender are never opened.
 - Any closure outside the plan is an overrun, including an early start or another track.
-- A saved bill stays as it is until a new report replaces it, even if an earlier build worked it out by other rules.
+- A ranking never changes, and a saved bill stays until a new report replaces it, even if an earlier build worked them out by other rules. A bill's `planned_disruption` is always what the winner was ranked on, though a trial of its plan may now show another amount.
 - A name can't have an @ after its first character, since the service can't confirm an email address.
 - Accounts can't be deleted, since their bids are part of the record.

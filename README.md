@@ -32,6 +32,11 @@ Those two settings create the division's account. `HOST`, `PORT` and `DATA` defa
 
 Ann is cheaper, but holds a train for 7 minutes, which costs 143.50, so Bo wins. Bo then overruns into the same train, and is billed 3893.50.
 
+## Before a division publishes
+- **A rare workable timetable is refused.** A timetable doesn't name each train's track, and trains choose without looking ahead. On two tracks with a headway of 2, that happens to outbound trains at 20–30, 20–40 and 40–60, with an inbound one at 40–60.
+- **You can't reject a winner,** even if you've revoked that contractor or the only bid is absurdly high. Nor can you cancel a tender after closing.
+- **Sealed bids need a neutral host.** They're sealed against callers only. Whoever runs the server can read them in the data folder, and the log shows which account bid and when.
+
 ## Routes
 All but the first two rows need `Authorization: Bearer TOKEN`. A refusal has an `error` code, a `message`, and often the `field` at fault.
 
@@ -83,7 +88,7 @@ The proofs trust the store and sign-in, and are about calls that return. So it's
 - No train is early, makes up time, waits longer than `longest_wait` or is on two tracks at once.
 - A disruption has one line for each late or canceled train, with its name, its minutes or station, and the charge at its class's rates. Its charge is the sum of those lines.
 
-Which train goes first and on which track, and so how late it is and whether it had to be canceled, is only tested, against a minute-by-minute model.
+The search for a slot is proved to find the first minute at which a train fits on any of the section's tracks, and giving it that slot moves no other train. The rest is only tested, against a minute-by-minute model: that trains ask in the right order and from the minute that they're ready, which track wins a tie, and that a train is canceled only when its slot is too late.
 
 **Checking input.** It's proved that:
 - The check of a plan passes just those that do all the work, close only tracks of the line that have a job, and keep to the window, with no minute of a track booked twice. Each job then gets as many different minutes as it needs.
@@ -94,7 +99,7 @@ Which train goes first and on which track, and so how late it is and whether it 
 - A bid can be changed only by its contractor, and only before closing. It passes the check of a plan when it's sealed, and has the time of its last change.
 - A bid is judged once, after closing, by running its own tender's timetable through its own plan.
 - A ranking has every bid once, at its sealed price and judged disruption. The lowest total is first, and ties go as NOTES.md says. It never changes.
-- Only the winner is billed. Each reported minute outside its plan is charged the fee once, and no other minute is. A bill lists what the reported closures do to the trains. With an overrun, the rest of its total is what that exceeds the disruption that the winner was ranked on, if anything. A bill is never less than its fee, and is zero with no overruns.
+- Only the winner is billed. When a report is saved, each reported minute outside its plan is charged the fee once, and no other minute is. A bill lists what the reported closures do to the trains. With an overrun, the rest of its total is what that exceeds the disruption that the winner was ranked on, if anything. A bill is never less than its fee, and is zero with no overruns.
 
 It's checked at every change that only the division approves, publishes, cancels or bills. It's only tested that a good request is accepted, that what's saved is what was sent, and that replies show what's saved.
 

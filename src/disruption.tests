@@ -1,4 +1,5 @@
 import ./samples { closed }
+import ./terms { Leg, Train }
 
 test "a plan that's out of the trains' way costs nothing" {
   expect json.encode(Disruption.caused_by(samples.terms(), [closed("AB1", 0, 120)]))
@@ -17,4 +18,16 @@ test "a timetable with conflicts of its own is refused" {
   expect check_runs_on_time(terms) succeeds
   terms.line[0].tracks = ["AB1"]
   expect check_runs_on_time(terms) fails e and e.public_message().starts_with("timetable[1]:")
+}
+
+test "trains don't look ahead, so this timetable is refused though two tracks could carry it" {
+  var terms = samples.terms()
+  terms.timetable = [("a", 20, 30), ("b", 20, 40), ("c", 40, 60), ("back", 40, 60)].map(
+    ((name, departs, arrives)) => {
+      (from, to) = if name == "back" { ("Birch", "Ash") } else { ("Ash", "Birch") }
+      Train { name, class: "local", from, to, legs: [Leg { departs, arrives }] }
+    }
+  )
+
+  expect check_runs_on_time(terms) fails e and e.public_message().starts_with("timetable[3]:")
 }
