@@ -1,11 +1,11 @@
 # Notes
 
 ## Open questions
-- **Should a tender that's `judging` during an upgrade be judged afresh?** It isn't, since a bid is judged once. If the new build runs trains differently, as when they began to go ahead of waiting ones, that ranking mixes the two ways. Judging takes seconds, so upgrade while no tender is at that stage.
+None.
 
 ## Rules that must always hold
-1. Opposing trains are never on the same track at once in an evaluation, and no train is on a closed track.
-2. Every plan is judged against the same timetable and charges, which can't change once they're published.
+1. Opposing trains are never on the same track at once in an evaluation, whatever their priorities, and no train is on a closed track.
+2. Every plan is judged against the same timetable, charges, priorities and waits, which can't change once they're published.
 3. A plan that omits required work is rejected.
 4. Each disruption charge is the sum of the delays and cancellations that it lists.
 5. Nobody else sees my bid before closing, not even the division, and nobody changes it afterward.
@@ -14,13 +14,17 @@
 8. A bill lists only the delays and cancellations that the reported closures cause, and is zero when there's no overrun.
 9. No bid is accepted that closes a track with no work.
 10. A train leaves at the first minute at which it fits.
+11. No train is delayed or canceled by one of lower priority. With all the lower trains taken out of the timetable, it runs just the same.
+12. No train waits longer than its class may, and no delay costs more than canceling that train.
 
 ## Other rules
-- Each tender sets its own longest wait. Charges are refused if a cancellation costs less than that wait, since blocking the line could then beat keeping trains moving.
+- Each tender sets a longest wait, and a class may have its own instead. Charges are refused if a class's cancellation costs less than its wait, since blocking the line could then beat keeping trains moving.
+- A class's `priority` or `longest_wait` may be left out, but `null` gets 400, as it isn't a whole number.
+- `POST /trial` reports any flaw in the terms before any in the closures, even a 422 before a 400.
 - Only contractors whom the division has approved may bid, since the best bid wins with no further step.
 - Once a tender is ranked, anyone with an account sees every price and plan, so that the ranking can be checked.
 - The division alone says what really happened. It may correct its report at any time, and there is no appeal. A report isn't compared with today's date.
-- A timetable is refused unless every train runs on time with no track closed, so that no contractor pays for its conflicts.
+- A timetable is refused unless every train runs on time with no track closed, under its own priorities, so that no contractor pays for its conflicts.
 - A tender has to close no later than its window opens. It has at least one job, and at most one for each track.
 - A plan is rejected when it's sent, so it can be mended before closing. The contractor's earlier bid stands.
 - Two closures of one track can't overlap, in a plan or a report. Two that touch count separately toward `shortest_closure`.
@@ -31,6 +35,7 @@
 - A contractor whose approval is revoked can't seal another bid, but those that it has sealed stand unless it withdraws them.
 - The bids on a canceled tender are never opened.
 - Any closure outside the plan is an overrun, including an early start or another track.
+- A bid is judged once, even across an upgrade. If the new build runs trains differently, a tender that was `judging` is ranked on a mix of the two ways, so upgrade while none is at that stage, which lasts seconds.
 - A ranking never changes, and a saved bill stays until a new report replaces it, even if an earlier build worked them out by other rules. A bill's `planned_disruption` is always what the winner was ranked on, though a trial of its plan may now show another amount.
 - A name can't have an @ after its first character, since the service can't confirm an email address.
 - Accounts can't be deleted, since their bids are part of the record.
