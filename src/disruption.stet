@@ -84,7 +84,7 @@ pub fn Disruption.of(terms: Terms, outcomes: [Outcome]) -> Disruption {
     invariant lists_cancellations(terms, outcomes, canceled_trains(outcomes, number), cancellations)
 
     train = terms.timetable[number]
-    rate = terms.charges.get(train.class) else panic("the terms were checked")
+    rate = terms.rate_of(train)
     match outcome {
       :arrived(0) => {}
       :arrived(minutes) =>

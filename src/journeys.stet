@@ -28,12 +28,20 @@ spec fn lateness(train: Train, journey: [Trip], legs: Int) -> Int {
   trip.passage.leaves - leg.arrives
 }
 
+// A class's own longest wait replaces the tender's.
+spec fn may_wait(terms: Terms, train: Train) -> Int {
+  rate = terms.charges.get(train.class) else return terms.longest_wait
+  rate.longest_wait else terms.longest_wait
+}
+
 // The train runs its legs in order. It's never early, never makes up time, and never waits too
 // long.
 spec fn follows_timetable(terms: Terms, train: Train, journey: [Trip]) -> Bool {
   every leg, trip in journey {
     runs_leg(terms, train, leg, trip)
-      and lateness(train, journey, leg) <= lateness(train, journey, leg + 1) <= terms.longest_wait
+      and lateness(train, journey, leg)
+        <= lateness(train, journey, leg + 1)
+        <= may_wait(terms, train)
   }
 }
 

@@ -39,9 +39,12 @@ fn publish(division: TestClient) -> Text {
   "/tenders/{division.post("/tenders", tender_json()).text_at("id")}"
 }
 
+fn post_tender(division: TestClient, terms_json: Str) -> Reply {
+  division.post("/tenders", tender_json().replace(samples.terms_json, terms_json))
+}
+
 fn publish_terms(division: TestClient, terms: Terms) -> Text {
-  body = tender_json().replace(samples.terms_json, json.encode(terms))
-  "/tenders/{division.post("/tenders", body).text_at("id")}"
+  "/tenders/{post_tender(division, json.encode(terms)).text_at("id")}"
 }
 
 test "only the division publishes a tender" {
@@ -768,6 +771,57 @@ test "an express goes ahead only if the waiting train stays a headway behind it"
 
     same_way = try_express("Ash", "Birch", Leg { departs: 114, arrives: 124 }, closed_from: 124)
     expect same_way.json_at("disruption.charge") == "512.50"
+  })
+}
+
+// The sample's JSON, in which the local class has one more field.
+fn terms_where_local_has(field: Str, value: Str) -> Text {
+  samples.terms_json.replace("20.50", "20.50, {json.quote(field)}: {value}")
+}
+
+// Returns a refusal's status and field.
+fn refusal(reply: Reply) -> Text { "{reply.status()} {reply.text_at("field")}" }
+
+test "a class may wait for longer than the tender's other trains" {
+  with_server(() => {
+    division = log_in("division")
+    var terms = samples.terms()
+    terms.charges["local"].longest_wait = 48
+    tender = publish_terms(division, terms)
+    expect trial(division, tender, [closed("AB1", 420, 525), closed("AB2", 420, 525)])
+        .json_at("disruption")
+      == `{"delays":[{"train":"L2","minutes":40,"charge":820.00}],`
+        + `"cancellations":[{"train":"X1","at":"Ash","charge":5000.00}],"charge":5820.00}`
+  })
+}
+
+test "a class's own wait sets the least that its cancellation may cost" {
+  with_server(() => {
+    division = log_in("division")
+    expect refusal(post_tender(division, terms_where_local_has("longest_wait", "49")))
+      == "422 terms.charges.local.cancellation"
+
+    var terms = Terms { ..samples.terms(), longest_wait: 60 }
+    terms.charges["express"].longest_wait = 50
+    expect refusal(post_tender(division, json.encode(terms)))
+      == "422 terms.charges.local.cancellation"
+    terms.charges["local"].longest_wait = 48
+    expect post_tender(division, json.encode(terms)).status() == 201
+  })
+}
+
+test "a class's wait is a whole number from 0 to 1,440, and is shown just where it was given" {
+  with_server(() => {
+    division = log_in("division")
+    for value in ["1441", "-1", "1.5", `"5"`, "null"] {
+      expect refusal(post_tender(division, terms_where_local_has("longest_wait", value)))
+        == "400 terms.charges.local.longest_wait"
+    }
+
+    id = post_tender(division, terms_where_local_has("longest_wait", "0")).text_at("id")
+    expect division.get("/tenders/{id}/terms").json_at("charges")
+      == `{"express":{"per_minute":100.00,"cancellation":5000.00},`
+        + `"local":{"per_minute":20.50,"cancellation":1000.00,"longest_wait":0}}`
   })
 }
 

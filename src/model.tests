@@ -5,14 +5,24 @@ import ./disruption { check_runs_on_time }
 import ./plans { Closure }
 import ./running { Outcome, run_trains }
 import ./samples
-import ./terms { Leg, Name, Section, Terms, Train }
+import ./terms { Leg, Name, Rate, Section, Terms, Train, Wait }
 
 type Station = Int where 0 <= it <= 3
 type Few = Int where 1 <= it <= 3
 type Short = Int where 1 <= it <= 12
 type Early = Int where 0 <= it <= 40
 
-data Service { from: Station, to: Station, starts: Early, minutes: Short, dwell: Station }
+data Class { longest_wait: Early? = none }
+
+data Service {
+  class: Few,
+  from: Station,
+  to: Station,
+  starts: Early,
+  minutes: Short,
+  dwell: Station,
+}
+
 data Block { section: Few, track: Few, from: Early, minutes: Early }
 
 // A line of three sections, which is small enough that trains and closures often clash.
@@ -22,7 +32,10 @@ data World {
   blocks: List<Block>,
   headway: Few,
   longest_wait: Early,
+  classes: [Class; 3],
 }
+
+fn World.class_of(self, service: Service) -> Class { @classes[service.class - 1] }
 
 fn World.running_services(self) -> List<Service> { @services.filter(it => it.from != it.to) }
 
@@ -46,10 +59,26 @@ fn World.terms(self) -> Terms {
     })
 
     (from, to) = ("{service.from}", "{service.to}")
-    timetable.push(Train { name: "{at}", class: "local", from, to, legs })
+    timetable.push(Train { name: "{at}", class: "{service.class}", from, to, legs })
   }
 
-  Terms { ..samples.terms(), line, timetable, headway: @headway, longest_wait: @longest_wait }
+  var charges = Map<Text, Rate>()
+  for at, class in @classes {
+    charges["{at + 1}"] = Rate {
+      per_minute: 1,
+      cancellation: 40,
+      longest_wait: class.longest_wait.map(it => Wait(it)),
+    }
+  }
+
+  Terms {
+    ..samples.terms(),
+    line,
+    timetable,
+    charges,
+    headway: @headway,
+    longest_wait: @longest_wait,
+  }
 }
 
 data Trip { train: Name, track: Text, step: Int, enters: Int, leaves: Int }
@@ -72,7 +101,8 @@ fn World.first_trip(self, train: Int, service: Service, at: Position, booked: [T
   step = (service.to - service.from).sign()
   section = min(at.station, at.station + step)
   (count, closures) = (@track_counts[section], @closures())
-  for enters in at.ready..=at.ready + @longest_wait - at.waited {
+  longest_wait = @class_of(service).longest_wait else @longest_wait
+  for enters in at.ready..=at.ready + longest_wait - at.waited {
     for choice in 0..count {
       track = "{section}/{if step > 0 { choice } else { count - 1 - choice }}"
       trip = Trip { train: "{train}", track, step, enters, leaves: enters + service.minutes }
@@ -127,6 +157,7 @@ test "every train and every track agrees with the model" (world: World) { expect
 fn crowded_world(seed: u64) -> World {
   var rng = random.new(seed)
   services = List.filled_by(rng.below(16), _ => Service {
+    class: 1,
     from: rng.below(4),
     to: rng.below(4),
     starts: rng.below(41),
@@ -147,10 +178,26 @@ fn crowded_world(seed: u64) -> World {
     blocks,
     headway: 1 + rng.below(3),
     longest_wait: rng.below(41),
+    classes: [Class {}; 3],
   }
 }
 
 test "a crowded line agrees with the model" (seed: u64) { expect_agreement(crowded_world(seed)) }
+
+// The same, with its trains spread over classes that may have terms of their own.
+fn world_with_classes(seed: u64) -> World {
+  var world = crowded_world(seed), rng = random.new(~seed)
+  for edit service in world.services { service.class = 1 + rng.below(3) }
+  for edit class in world.classes {
+    if rng.below(2) == 0 { class.longest_wait = Early(rng.below(41)) }
+  }
+
+  world
+}
+
+test "a crowded line with several classes agrees with the model" (seed: u64) {
+  expect_agreement(world_with_classes(seed))
+}
 
 // Whether each train can leave on time behind all that left before it, with no track closed.
 fn World.runs_on_time_in_turn(self) -> Bool {

@@ -52,6 +52,7 @@ pub fn run_trains(terms: Terms, closures: [Closure]) -> Run {
   for name in terms.tracks() { tracks[name] = Track(name, closures, terms.headway) }
 
   routes = terms.timetable.map(train => terms.route(train) else panic("the terms were checked"))
+  rates = terms.timetable.map(train => terms.rate_of(train))
   var outcomes = List.filled(terms.timetable.size, Outcome.arrived(0)), queue = Heap<Waiting>()
   for at, train in terms.timetable {
     invariant are_at_their_starts(terms, queue.items(), at)
@@ -80,7 +81,7 @@ pub fn run_trains(terms: Terms, closures: [Closure]) -> Run {
 
     (name, enters) = soonest_track(tracks, section, direction, waiting.ready, minutes)
     late = enters - leg.departs
-    if late > terms.longest_wait {
+    if late > terms.longest_wait_at(rates[waiting.train]) {
       outcomes[waiting.train] = :canceled(section.entrance(direction))
       spec has_ended = has_ended.with_item_at(waiting.train, true)
       continue

@@ -25,7 +25,14 @@ pub data Leg { departs: Minute, arrives: Minute }
 
 pub data Train { name: Name, class: Name, from: Name, to: Name, legs: List<Leg> }
 
-pub data Rate { per_minute: PerMinute, cancellation: PerTrain }
+// The terms for one class of train. What the division left out stays none, so that it isn't shown.
+pub data Rate {
+  per_minute: PerMinute,
+  cancellation: PerTrain,
+  longest_wait: Wait? = none,  // in place of the tender's
+}
+
+pub Rate is Json { null_is_none = false }
 
 // The track has to be closed for `minutes` in all. Closures under `shortest_closure` don't count.
 pub data Job { track: Name, minutes: Length, shortest_closure: Length }
@@ -51,6 +58,13 @@ pub data Terms {
 }
 
 pub Terms is Json
+
+// The terms have to have passed `check`.
+pub fn Terms.rate_of(self, train: Train) -> Rate {
+  @charges.get(train.class) else panic("the terms were checked")
+}
+
+pub fn Terms.longest_wait_at(self, rate: Rate) -> Wait { rate.longest_wait else @longest_wait }
 
 // An outbound train meets the sections in the order that the line lists them.
 pub type Direction = outbound | inbound
@@ -162,7 +176,7 @@ fn Terms.check_charges(self) {
   claim succeeds == @has_sound_charges()
 
   for class, rate in @charges {
-    if rate.cancellation < rate.per_minute * @longest_wait {
+    if rate.cancellation < rate.per_minute * @longest_wait_at(rate) {
       fail flaw("charges.{class}.cancellation", "must be at least the charge for the longest wait")
     }
   }
