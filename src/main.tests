@@ -12,7 +12,7 @@ import server/two_worlds
 import ./money { Money }
 import ./plans { Closure, ClosureTime, overlap }
 import ./samples { closed }
-import ./terms { Job, Leg, Name, Terms, Train }
+import ./terms { Job, Leg, Name, Priority, Terms, Train, Wait }
 
 with scenarios
 
@@ -825,6 +825,128 @@ test "a class's wait is a whole number from 0 to 1,440, and is shown just where 
   })
 }
 
+fn slow_local_behind_express() -> Terms {
+  var terms = terms_with_slow_local()
+  terms.charges["express"].priority = 1
+  terms
+}
+
+// Ann bids less for the peak than Bo does for the night, and the tender is ranked.
+fn tender_of_peak_and_night(division: TestClient, terms: Terms) -> Text {
+  tender = publish_terms(division, terms)
+  expect bid(contractor(division, "ann"), tender, 10_000, in_the_peak).status() == 200
+  expect bid(contractor(division, "bo"), tender, 12_000, at_night).status() == 200
+  close(division, tender)
+  tender
+}
+
+const l2_held_for_x1 =
+  `{"delays":[{"train":"L2","minutes":13,"charge":266.50}],"cancellations":[],"charge":266.50}`
+
+test "a local that was ready first is held for an express, in a trial, the ranking and the bill" {
+  with_server(() => {
+    division = log_in("division")
+    tender = tender_of_peak_and_night(division, slow_local_behind_express())
+    expect trial(division, tender, in_the_peak).json_at("tracks.AB2")
+      == `[{"train":"X1","direction":"outbound","enters":480,"leaves":490},`
+        + `{"train":"L2","direction":"inbound","enters":492,"leaves":522}]`
+
+    expect ranked_names(division, tender) == "ann bo"
+    expect division.get("{tender}/ranking/1").json_at("disruption") == l2_held_for_x1
+    expect division.get("{tender}/ranking/1").json_at("total") == "10266.50"
+    expect division.get("{tender}/ranking/2").json_at("total") == "12000.00"
+
+    // The express still goes first when it's late.
+    bill = report(division, tender, [closed("AB1", 420, 540), closed("AB2", 475, 485)])
+    expect bill.json_at("disruption.delays")
+      == `[{"train":"X1","minutes":5,"charge":500.00},{"train":"L2","minutes":18,"charge":369.00}]`
+    expect amounts(bill) == "100.00 + 602.50 = 702.50"
+  })
+}
+
+test "classes of equal priority are first come, first served" {
+  with_server(() => {
+    var terms = terms_with_slow_local()
+    priorities: List<(Priority?, Priority?)> = [(none, none), (4, 4), (0, none)]
+    (express, local) = priorities[each(0..3)]
+    terms.charges["express"].priority = express
+    terms.charges["local"].priority = local
+
+    division = log_in("division")
+    tender = tender_of_peak_and_night(division, terms)
+    expect ranked_names(division, tender) == "bo ann"
+    expect division.get("{tender}/ranking/2").json_at("disruption")
+      == `{"delays":[],"cancellations":[{"train":"X1","at":"Ash","charge":5000.00}],`
+        + `"charge":5000.00}`
+  })
+}
+
+test "any class may be put first, and the terms show each priority that was given" {
+  with_server(() => {
+    var terms = samples.terms()
+    terms.charges["local"].priority = 1
+    terms.charges["express"].priority = 0
+    division = log_in("division")
+    tender = publish_terms(division, terms)
+    kill()
+    start([])
+
+    expect trial(division, tender, in_the_peak).json_at("disruption")
+      == `{"delays":[{"train":"X1","minutes":22,"charge":2200.00}],`
+        + `"cancellations":[],"charge":2200.00}`
+    expect division.get("{tender}/terms").json_at("charges")
+      == `{"express":{"per_minute":100.00,"cancellation":5000.00,"priority":0},`
+        + `"local":{"per_minute":20.50,"cancellation":1000.00,"priority":1}}`
+  })
+}
+
+test "a priority is a whole number from 0 to 9" {
+  with_server(() => {
+    division = log_in("division")
+    for value in ["10", "-1", "1.5", `"1"`, "null"] {
+      expect refusal(post_tender(division, terms_where_local_has("priority", value)))
+        == "400 terms.charges.local.priority"
+    }
+
+    expect post_tender(division, terms_where_local_has("priority", "9")).status() == 201
+  })
+}
+
+test "a train that's held for a higher one is canceled past its class's own wait" {
+  with_server(() => {
+    division = log_in("division")
+    canceled = `{"delays":[],"cancellations":[{"train":"L2","at":"Birch","charge":1000.00}],`
+      + `"charge":1000.00}`
+    for longest_wait in [13, 12, 0] {
+      var terms = slow_local_behind_express()
+      terms.charges["local"].longest_wait = Wait(longest_wait)
+      expect trial(division, publish_terms(division, terms), in_the_peak).json_at("disruption")
+        == if longest_wait == 13 { l2_held_for_x1 } else { canceled }
+    }
+  })
+}
+
+// If the expresses choose first, they take a track each and leave none for the local.
+fn terms_with_two_expresses(priority: Priority?) -> Terms {
+  var terms = samples.terms()
+  terms.charges["express"].priority = priority
+  terms.timetable = [
+    ("L1", "local", "Ash", "Birch", Leg { departs: 100, arrives: 130 }),
+    ("X2", "express", "Ash", "Birch", Leg { departs: 105, arrives: 115 }),
+    ("X3", "express", "Birch", "Ash", Leg { departs: 118, arrives: 128 }),
+  ].map(((name, class, from, to, leg)) => Train { name, class, from, to, legs: [leg] })
+  terms
+}
+
+test "a timetable has to run on time under its own priorities" {
+  with_server(() => {
+    division = log_in("division")
+    expect post_tender(division, json.encode(terms_with_two_expresses(none))).status() == 201
+    expect refusal(post_tender(division, json.encode(terms_with_two_expresses(1))))
+      == "422 terms.timetable[0]"
+  })
+}
+
 test "each tender's own terms decide its bids, trials, ranking and bill" {
   with_server(() => {
     division = log_in("division")
@@ -965,7 +1087,8 @@ fn expect_ranking(client: TestClient, tender: Str, offers: [Offer]) {
 
 fn publish_closing_in(division: TestClient, delay: Duration) -> Text {
   closes_at = Moment.from_ms(checkpoint().at) + delay
-  "/tenders/{division.post("/tenders", tender_json("{closes_at}")).text_at("id")}"
+  body = tender_json("{closes_at}").replace("20.50", `20.50, "priority": 1, "longest_wait": 40`)
+  "/tenders/{division.post("/tenders", body).text_at("id")}"
 }
 
 // A contractor who has won one tender and been billed for it, and has a sealed bid on another. The

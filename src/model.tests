@@ -5,14 +5,14 @@ import ./disruption { check_runs_on_time }
 import ./plans { Closure }
 import ./running { Outcome, run_trains }
 import ./samples
-import ./terms { Leg, Name, Rate, Section, Terms, Train, Wait }
+import ./terms { Leg, Name, Priority, Rate, Section, Terms, Train, Wait }
 
 type Station = Int where 0 <= it <= 3
 type Few = Int where 1 <= it <= 3
 type Short = Int where 1 <= it <= 12
 type Early = Int where 0 <= it <= 40
 
-data Class { longest_wait: Early? = none }
+data Class { priority: Priority? = none, longest_wait: Early? = none }
 
 data Service {
   class: Few,
@@ -36,6 +36,8 @@ data World {
 }
 
 fn World.class_of(self, service: Service) -> Class { @classes[service.class - 1] }
+
+fn World.priority_of(self, service: Service) -> Int { @class_of(service).priority else 0 }
 
 fn World.running_services(self) -> List<Service> { @services.filter(it => it.from != it.to) }
 
@@ -67,6 +69,7 @@ fn World.terms(self) -> Terms {
     charges["{at + 1}"] = Rate {
       per_minute: 1,
       cancellation: 40,
+      priority: class.priority,
       longest_wait: class.longest_wait.map(it => Wait(it)),
     }
   }
@@ -116,24 +119,33 @@ fn World.first_trip(self, train: Int, service: Service, at: Position, booked: [T
 fn World.play(self) -> (List<Outcome>, List<Trip>) {
   services = @running_services()
   var positions = services.map(it => Position { station: it.from, ready: it.starts })
-  var booked = List<Trip>(), minute = 0
-  while positions.any(it => it.outcome is none) {
-    for train, service in services {
-      edit at = positions[train]
-      if at.outcome is not none or at.ready != minute { continue }
-      trip = @first_trip(train, service, at, booked) else {
-        at.outcome = :canceled("{at.station}")
-        continue
+  var booked = List<Trip>()
+
+  // The clock starts again for each priority, once all the higher trains have ended their journeys.
+  for priority in reverse 0..10 {
+    trains = List
+      .filled_by(services.size, train => train)
+      .filter(train => @priority_of(services[train]) == priority)
+    var minute = 0
+    while trains.any(train => positions[train].outcome is none) {
+      for train in trains {
+        service = services[train]
+        edit at = positions[train]
+        if at.outcome is not none or at.ready != minute { continue }
+        trip = @first_trip(train, service, at, booked) else {
+          at.outcome = :canceled("{at.station}")
+          continue
+        }
+
+        at.waited += trip.enters - minute
+        at.station += trip.step
+        at.ready = trip.leaves + service.dwell
+        if at.station == service.to { at.outcome = :arrived(at.waited) }
+        booked.push(trip)
       }
 
-      at.waited += trip.enters - minute
-      at.station += trip.step
-      at.ready = trip.leaves + service.dwell
-      if at.station == service.to { at.outcome = :arrived(at.waited) }
-      booked.push(trip)
+      minute += 1
     }
-
-    minute += 1
   }
 
   (positions.filter_map(it => it.outcome), booked)
@@ -189,6 +201,7 @@ fn world_with_classes(seed: u64) -> World {
   var world = crowded_world(seed), rng = random.new(~seed)
   for edit service in world.services { service.class = 1 + rng.below(3) }
   for edit class in world.classes {
+    if rng.below(4) > 0 { class.priority = Priority([0, 1, 9][rng.below(3)]) }
     if rng.below(2) == 0 { class.longest_wait = Early(rng.below(41)) }
   }
 
@@ -199,6 +212,24 @@ test "a crowded line with several classes agrees with the model" (seed: u64) {
   expect_agreement(world_with_classes(seed))
 }
 
+test "taking out the lower trains changes nothing for the rest" (seed: u64) {
+  world = world_with_classes(seed)
+  terms = world.terms()
+  whole = run_trains(terms, world.closures())
+  for lowest in [1, 9] {
+    kept = terms.timetable.filter(it => (terms.charges[it.class].priority else 0) >= lowest)
+    alone = run_trains(Terms { ..terms, timetable: kept }, world.closures())
+    for at, train in terms.timetable {
+      if kept.find(train) is some(kept_at) { expect alone.outcomes[kept_at] == whole.outcomes[at] }
+    }
+
+    for name, track in whole.tracks {
+      expect alone.tracks[name].passages
+        == track.passages.filter(passage => kept.any(it => it.name == passage.train))
+    }
+  }
+}
+
 // Whether each train can leave on time behind all that left before it, with no track closed.
 fn World.runs_on_time_in_turn(self) -> Bool {
   unhindered = World { ..self, blocks: [], longest_wait: 0 }
@@ -206,7 +237,7 @@ fn World.runs_on_time_in_turn(self) -> Bool {
   outcomes.all(it => it is :arrived(0)) and trips.map(it => it.enters).is_sorted()
 }
 
-test "whether a timetable is accepted never rests on one train going ahead of another" (seed: u64) {
+test "with no priorities, acceptance never rests on one train going ahead of another" (seed: u64) {
   world = crowded_world(seed)
   expect (check_runs_on_time(world.terms()) succeeds) == world.runs_on_time_in_turn()
 }

@@ -1,8 +1,9 @@
-// Runs a timetable through a set of closures. Trains are served first come, first served.
+// Runs a timetable through a set of closures. Trains are served by priority, and those of one
+// priority are first come, first served.
 part journeys
 
 import ./plans { Closure }
-import ./terms { Direction, Length, Name, Route, Section, Terms, Train, Wait }
+import ./terms { Direction, Length, Name, Priority, Route, Section, Terms, Train, Wait }
 import ./track { misses, Passage, Track }
 
 pub type Outcome = arrived(late: Wait) | canceled(at: Name)
@@ -15,9 +16,13 @@ pub data Run {
 }
 
 // A train at a station, ready for its next leg. It never makes up time, so `late` only grows.
-data Waiting { ready: Int, train: Size, leg: Size, late: Wait }
+data Waiting { priority: Priority, ready: Int, train: Size, leg: Size, late: Wait }
 
-fn goes_first(a: Waiting, b: Waiting) -> Bool { (a.ready, a.train) < (b.ready, b.train) }
+// A train stays in the queue until its journey ends, so it's given every leg before a lower train
+// is given one.
+fn goes_first(a: Waiting, b: Waiting) -> Bool {
+  (-a.priority, a.ready, a.train) < (-b.priority, b.ready, b.train)
+}
 
 spec fn know_their_closures(tracks: Map<Text, Track>, closures: [Closure]) -> Bool {
   every name, track in tracks {
@@ -57,7 +62,11 @@ pub fn run_trains(terms: Terms, closures: [Closure]) -> Run {
   for at, train in terms.timetable {
     invariant are_at_their_starts(terms, queue.items(), at)
 
-    queue.push(Waiting { ready: train.legs[0].departs, train: at, leg: 0, late: 0 }, goes_first)
+    priority = rates[at].priority else 0
+    queue.push(
+      Waiting { priority, ready: train.legs[0].departs, train: at, leg: 0, late: 0 },
+      goes_first,
+    )
   }
 
   spec var journeys: [List<Trip>] = terms.timetable.map(_ => [])

@@ -38,3 +38,11 @@ test "of two trains that are ready together, the one that's listed first goes fi
   terms.timetable.reverse()
   expect run_trains(terms, [closed("AB1", 0, 999)]).outcomes == [:arrived(0), :arrived(17)]
 }
+
+test "a lower train keeps clear of the legs that a higher one ran before it was canceled" {
+  var terms = samples.terms()
+  terms.charges["express"].priority = 1
+  terms.timetable[1].legs = [Leg { departs: 460, arrives: 473 }, Leg { departs: 479, arrives: 509 }]
+  closures = [closed("AB1", 0, 999), closed("BC1", 480, 999), closed("BC2", 480, 999)]
+  expect run_trains(terms, closures).outcomes == [:canceled("Birch"), :arrived(13)]
+}

@@ -12,6 +12,7 @@ pub type Minute = Int where 0 <= it <= year
 pub type Length = Int where 1 <= it <= year
 pub type Headway = Int where 1 <= it <= 60
 pub type Wait = Int where 0 <= it <= 24 * 60
+pub type Priority = Int where 0 <= it <= 9
 
 pub type Name = Text where 1 <= it.size <= 64
 
@@ -29,6 +30,7 @@ pub data Train { name: Name, class: Name, from: Name, to: Name, legs: List<Leg> 
 pub data Rate {
   per_minute: PerMinute,
   cancellation: PerTrain,
+  priority: Priority? = none,  // The highest goes first, and none counts as 0.
   longest_wait: Wait? = none,  // in place of the tender's
 }
 
