@@ -254,6 +254,7 @@ test "before closing, not even the division can tell that Ann has bid" {
 
     for outsider in [bo, division] {
       _ = trial(outsider, tender, at_night)
+      _ = try_terms(outsider, samples.terms_json, json.encode(at_night))
       _ = report(outsider, tender, at_night)
     }
   })
@@ -947,6 +948,80 @@ test "a timetable has to run on time under its own priorities" {
   })
 }
 
+fn try_terms(client: TestClient, terms_json: Str, closures_json: Str) -> Reply {
+  client.post("/trial", `{"closures":` + closures_json + `,"terms":` + terms_json + "}")
+}
+
+test "the division tries terms as if they were published, even for the past, and saves nothing" {
+  with_server(() => {
+    division = log_in("division")
+    terms = json.encode(slow_local_behind_express())
+    published = trial(division, publish_terms(division, slow_local_behind_express()), in_the_peak)
+    listed = division.get("/tenders")
+
+    tried =
+      try_terms(division, terms.replace("2035", each("2035", "2001")), json.encode(in_the_peak))
+    expect tried.status() == 200 and tried.body == published.body
+    expect tried.json_at("disruption") == l2_held_for_x1
+    expect division.get("/tenders").body == listed.body
+  })
+}
+
+test "only the division tries terms" {
+  with_server(() => {
+    terms = each(json.encode(slow_local_behind_express()), "null")
+    expect try_terms(sign_up("ann"), terms, json.encode(in_the_peak)).status() == 403
+    expect try_terms(anonymous(), terms, json.encode(in_the_peak)).status() == 401
+  })
+}
+
+// Each of these is refused in a trial of the sample, with this status and field.
+fn flawed_closures() -> List<(Text, Text)> {
+  [
+    (json.encode([span("ZZ9", 420, 540)]), "422 closures[0].track"),
+    (json.encode([span("AB1", 0, 9), span("AB1", 8, 20)]), "422 closures[1]"),
+    (json.encode([span("AB1", 9, 9)]), "400 closures[0]"),
+    (json.encode([span("AB1", -527_041, 0)]), "400 closures[0].from"),
+    (json.encode(List.filled_by(2001, i => span("AB1", i, i + 1))), "400 closures"),
+    ("null", "400 closures"),
+  ]
+}
+
+test "closures that are tried with terms get any trial's refusals" {
+  with_server(() => {
+    division = log_in("division")
+    tender = publish(division)
+    for (closures, expected) in flawed_closures() {
+      refused = try_terms(division, samples.terms_json, closures)
+      expect refusal(refused) == expected
+      expect refused.body == division.post("{tender}/trial", `{"closures":` + closures + "}").body
+    }
+
+    expect refusal(division.post("/trial", `{"terms":` + samples.terms_json + "}"))
+      == "400 closures"
+  })
+}
+
+test "terms that are tried are refused as in publishing, whatever is wrong with the closures" {
+  with_server(() => {
+    division = log_in("division")
+    flawed_terms: List<(Text, Text)> = [
+      (terms_where_local_has("longest_wait", "49"), "422 terms.charges.local.cancellation"),
+      (terms_where_local_has("priority", "10"), "400 terms.charges.local.priority"),
+      (json.encode(terms_with_two_expresses(1)), "422 terms.timetable[0]"),
+    ]
+
+    for (terms, expected) in flawed_terms {
+      published = post_tender(division, terms)
+      expect refusal(published) == expected
+      expect try_terms(division, terms, "[]").body == published.body
+      for (closures, _) in flawed_closures() {
+        expect try_terms(division, terms, closures).body == published.body
+      }
+    }
+  })
+}
+
 test "each tender's own terms decide its bids, trials, ranking and bill" {
   with_server(() => {
     division = log_in("division")
@@ -1085,9 +1160,13 @@ fn expect_ranking(client: TestClient, tender: Str, offers: [Offer]) {
   }
 }
 
+fn terms_with_every_field() -> Text {
+  samples.terms_json.replace(`"per_minute"`, `"priority": 1, "longest_wait": 40, "per_minute"`)
+}
+
 fn publish_closing_in(division: TestClient, delay: Duration) -> Text {
   closes_at = Moment.from_ms(checkpoint().at) + delay
-  body = tender_json("{closes_at}").replace("20.50", `20.50, "priority": 1, "longest_wait": 40`)
+  body = tender_json("{closes_at}").replace(samples.terms_json, terms_with_every_field())
   "/tenders/{division.post("/tenders", body).text_at("id")}"
 }
 
@@ -1099,13 +1178,17 @@ fn set_up_customer(name: Str) -> Customer {
   (won, open) = (publish_closing_in(division, 5s), publish_closing_in(division, 24h))
   for tender in [won, open] { expect bid(client, tender, 900, at_night).status() == 200 }
   _ = trial(client, open, at_night)
+  _ = try_terms(division, terms_with_every_field(), json.encode(at_night))
   wait_for_ranking(client, won)
   expect report(division, won, in_the_peak).status() == 200
 
   Customer {
     people: [client],
     staff: [division],
-    staff_only: ["/contractors/*", "POST /tenders", "/tenders/:id/cancel", "/tenders/:id/actual"],
+    staff_only: [
+      "/contractors/*", "POST /tenders", "POST /trial", "/tenders/:id/cancel",
+      "/tenders/:id/actual",
+    ],
     leavers: [(spare, spare.new_request("POST", "/logout", ""))],
   }
 }

@@ -8,8 +8,10 @@ import ./disruption
 import ./state { database, State, Tender, Title }
 import ./terms { flaw, Terms }
 
+pub const max_tender_bytes = 16 << 20
+
 pub fn add_routes(edit router: http.Router<Text>) {
-  router.with(http.Options { max_body: 16 << 20, cpu: 2s }, group => {
+  router.with(http.Options { max_body: max_tender_bytes, cpu: 2s }, group => {
     // allow(mass-assignment): the division sets every field of its terms.
     group.write("POST /tenders", publish)
   })
@@ -35,7 +37,8 @@ fn view(id: Str, tender: Tender) -> TenderView {
 
 data NewTender is Json { title: Title, closes_at: Moment, terms: Terms }
 
-fn check_terms(terms: Terms) {
+// Fails with the first reason why these terms can't be published.
+pub fn check_terms(terms: Terms) {
   claim if succeeds { terms.are_sound() }
 
   {

@@ -1,17 +1,27 @@
-// The route that runs the trains through any closures and saves nothing. A contractor can price a
-// plan with it before bidding, and anyone can check a ranking or a bill afterward.
-import json { Json }
-import server/http { Request, SignedIn }
+// The routes that run the trains through any closures and save nothing. The division can try its
+// terms before publishing, a contractor can price a plan before bidding, and anyone can check a
+// ranking or a bill afterward.
+import json { Json, RawJson }
+import server/http { Later, Request, SignedIn, Staff }
 import server/verbs { Verbs }
 import ./disruption { Disruption }
 import ./plans { ActualClosures }
 import ./running { run_trains }
 import ./state { database, State }
+import ./tenders { check_terms, max_tender_bytes }
+import ./terms { Terms }
 import ./track { Passage }
 
+const max_trial_bytes = 1 << 20
+
 pub fn add_routes(edit router: http.Router<Text>) {
-  router.with(http.Options { max_body: 1 << 20, cpu: 2s }, group => {
+  router.with(http.Options { max_body: max_trial_bytes, cpu: 2s }, group => {
     group.read("POST /tenders/:id/trial", try_closures)
+  })
+
+  router.with(http.Options { max_body: max_tender_bytes + max_trial_bytes, cpu: 2s }, group => {
+    // allow(mass-assignment): the division sets every field of its terms, and none is saved.
+    group.read("POST /trial", try_terms)
   })
 }
 
@@ -23,9 +33,30 @@ fn try_closures(_: SignedIn<Text>, request: Request, id: Str, trial: Trial) -> T
 }
 
 pub fn trial_reply(state: State, id: Str, trial: Trial) -> TrialResult {
-  terms = state.terms_of(id)
-  plans.check_closures(terms, trial.closures)
-  run = run_trains(terms, trial.closures)
+  run_trial(state.terms_of(id), trial.closures)
+}
+
+// One body is read as each of these in turn, so that no flaw in the closures, not even one that
+// gets 400, is reported before a flaw in the terms.
+data TermsPart is Json { terms: Terms, closures: RawJson? }
+data ClosuresPart is Json { terms: RawJson, closures: ActualClosures }
+
+fn try_terms(
+  _: Staff<Text>,
+  request: Request,
+  rest: Later<ClosuresPart>,
+  draft: TermsPart,
+) -> TrialResult {
+  claim before run_trial(terms, _) { terms.are_sound() }
+
+  request.compute(() => check_terms(draft.terms))
+  closures = rest.read().closures
+  request.compute(() => run_trial(draft.terms, closures))
+}
+
+fn run_trial(terms: Terms, closures: ActualClosures) -> TrialResult {
+  plans.check_closures(terms, closures)
+  run = run_trains(terms, closures)
   TrialResult {
     disruption: Disruption.of(terms, run.outcomes),
     tracks: Map.of_pairs(run.tracks.map((name, used) => (name, used.passages))),
