@@ -87,17 +87,19 @@ pub fn run_trains(terms: Terms, closures: [Closure]) -> Run {
     section = terms.line[routes[waiting.train].section_of(waiting.leg)]
     leg = train.legs[waiting.leg]
     minutes = leg.arrives - leg.departs
+    latest = leg.departs + terms.longest_wait_at(rates[waiting.train])
 
-    (name, enters) = soonest_track(tracks, section, direction, waiting.ready, minutes)
-    late = enters - leg.departs
-    if late > terms.longest_wait_at(rates[waiting.train]) {
+    (name, enters) = soonest_track(
+      tracks, section, direction, waiting.ready, minutes, latest,
+    ) else {
       outcomes[waiting.train] = :canceled(section.entrance(direction))
       spec has_ended = has_ended.with_item_at(waiting.train, true)
       continue
     }
 
+    late = enters - leg.departs
     edit chosen = tracks.get(name) else panic("every track of the line is there")
-    position = chosen.admit(train.name, direction, waiting.ready, minutes)
+    position = chosen.admit(train.name, direction, enters, minutes)
     spec trip = Trip { track: name, passage: chosen.passages[position] }
     spec journeys = journeys.with_item_at(waiting.train, journeys[waiting.train] + [trip])
     if train.legs.get(waiting.leg + 1) is some(next) {
@@ -114,27 +116,52 @@ pub fn run_trains(terms: Terms, closures: [Closure]) -> Run {
   Run { tracks, outcomes, journeys: proof_only(journeys) }
 }
 
-// Returns the track that lets a train leave soonest, and when. On a tie, the two directions take
-// tracks from opposite ends of the section's list, which keeps them out of each other's way.
+// Returns the track that lets a train leave soonest, and when, or none if that's after `latest`. On
+// a tie, the two directions take tracks from opposite ends of the section's list, which keeps them
+// out of each other's way.
 fn soonest_track(
   tracks: Map<Text, Track>,
   section: Section,
   direction: Direction,
   ready: Int,
   minutes: Length,
-) -> (Name, Int) {
-  claim section.tracks.has(result.0)
-  claim tracks.get(result.0)?.next_slot(direction, ready, minutes) == result.1
+  latest: Int,
+) -> (Name, Int)? {
+  require ready <= latest
+  claim if result is some((name, enters)) {
+    section.tracks.has(name)
+      and ready <= enters <= latest
+      and tracks.get(name) is some(track)
+      and track.has_room(direction, enters, minutes)
+  }
+
+  // A train waits, or is canceled, only while none of the tracks has room for it.
   claim every name in section.tracks {
-    result.1 <= tracks[name].next_slot(direction, ready, minutes)
+    tracks.get(name) is some(track)
+      and track.has_no_room(direction, ready, result?.1 else latest + 1, minutes)
   }
 
-  slots = section.tracks.map(name => tracks[name].next_slot(direction, ready, minutes))
-  soonest = slots.min() else panic("a section has a track")
-  at = match direction {
-    :outbound => slots.find_where(slot => slot == soonest)
-    :inbound => slots.find_last_where(slot => slot == soonest)
-  }
+  // Higher trains may fill one track for months while another is free. So all are searched up to a
+  // horizon that doubles, and the work is in proportion to the train's wait.
+  var slots = List.filled(section.tracks.size, ready), horizon = ready
+  loop {
+    for at, name in section.tracks {
+      if slots[at] <= horizon {
+        slots[at] = tracks[name].next_slot(direction, slots[at], minutes, horizon)
+      }
+    }
 
-  (section.tracks[at else panic("the soonest is one of them")], soonest)
+    soonest = slots.min() else panic("a section has a track")
+    if soonest > latest { return none }
+    if soonest <= horizon {
+      at = match direction {
+        :outbound => slots.find_where(slot => slot == soonest)
+        :inbound => slots.find_last_where(slot => slot == soonest)
+      }
+
+      return (section.tracks[at else panic("the soonest is one of them")], soonest)
+    }
+
+    horizon = soonest + (soonest - ready)
+  }
 }

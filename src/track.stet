@@ -60,6 +60,8 @@ pub type Track {
   pub readonly headway: Headway,
   pub readonly closures: List<Closure>,       // These may overlap.
   pub readonly passages: List<Passage> = [],  // in the order that they enter
+  // For each closure, when it and all before it have ended, so that a search can start past them.
+  ended_by: List<Int>,
   // For each passage, whether no train could fit between it and the one before. A search can then
   // pass a long queue without weighing each train in it.
   is_close_behind: List<Bool> = [],
@@ -88,6 +90,10 @@ pub type Track {
   claim every j in 0..@closures.size {
     every i in 0..j { @closures[i].from <= @closures[j].from }
   }
+  claim @ended_by.size == @closures.size
+  claim every j in 0..@closures.size {
+    @closures[j].until <= @ended_by[j] and every i in 0..j { @ended_by[i] <= @ended_by[j] }
+  }
 
 // Returns the track of this name, with no trains yet, and those of the closures that are its own.
 pub fn Track.new(name: Str, closures: [Closure], headway: Headway) -> Track {
@@ -95,8 +101,13 @@ pub fn Track.new(name: Str, closures: [Closure], headway: Headway) -> Track {
   claim every closure in result.closures { closure.track == name and closures.has(closure) }
   claim result.headway == headway and result.passages.is_empty()
 
-  own = closures.filter(closure => closure.track == name)
-  Track { headway, closures: own.sorted_by(closure => closure.from) }
+  own = closures.filter(closure => closure.track == name).sorted_by(closure => closure.from)
+  var ended_by = List<Int>()
+  for closure in own {
+    ended_by.push(max(closure.until, ended_by.last() else closure.until))
+  }
+
+  Track { headway, closures: own, ended_by }
 }
 
 // Whether a train could enter at this minute, without moving any that has been given the track.
@@ -109,19 +120,33 @@ pub spec fn Track.has_room(self, direction: Direction, enters: Int, minutes: Int
   }
 }
 
-spec fn Track.has_no_room(self, direction: Direction, from: Int, until: Int, minutes: Int) -> Bool {
+pub spec fn Track.has_no_room(
+  self,
+  direction: Direction,
+  from: Int,
+  until: Int,
+  minutes: Int,
+) -> Bool {
   every enters in from..until { not @has_room(direction, enters, minutes) }
 }
 
 // Returns the first minute, from `ready` on, at which a train can start a trip of this length.
-pub fn Track.next_slot(self, direction: Direction, ready: Int, minutes: Length) -> Int {
-  claim result >= ready and @has_room(direction, result, minutes)
+// If that's after `latest`, it may stop short, at a minute after `latest` from which to search on.
+pub fn Track.next_slot(
+  self,
+  direction: Direction,
+  ready: Int,
+  minutes: Length,
+  latest: Int = Int.max_value(),
+) -> Int {
+  claim result >= ready and (result > latest or @has_room(direction, result, minutes))
 
   // No train waits longer than it has to.
   claim every sooner in ready..result { not @has_room(direction, sooner, minutes) }
 
   // Of the trains that have entered by now, only the last can be in the way.
-  var enters = ready, next_train = max(@entered_by(ready) - 1, 0), next_closure = 0
+  var enters = ready, next_train = max(@entered_by(ready) - 1, 0)
+  var next_closure = @ended_by.partition_point(minute => minute <= ready)
   loop {
     invariant enters >= ready and @has_no_room(direction, ready, enters, minutes)
     invariant 0 <= next_closure <= @closures.size and 0 <= next_train <= @passages.size
@@ -141,6 +166,7 @@ pub fn Track.next_slot(self, direction: Direction, ready: Int, minutes: Length) 
       next_closure += 1
     }
 
+    if enters > latest { return enters }
     other = @passages.get(next_train) else return enters
     if enters + @headway <= other.last_ahead(direction, minutes) { return enters }
 
@@ -158,8 +184,12 @@ fn Passage.last_ahead(self, direction: Direction, minutes: Length) -> Int {
 }
 
 // The first minute at which a trip could start and stay behind this one, if it needed no headway.
-fn Passage.first_behind(self, direction: Direction, minutes: Length) -> Int {
+fn Passage.first_behind(self, direction: Direction, minutes: Int) -> Int {
   if @direction == direction { max(@enters, @leaves - minutes) } else { @leaves }
+}
+
+fn Passage.is_close_behind(self, ahead: Passage, headway: Headway) -> Bool {
+  @enters < ahead.first_behind(@direction, @leaves - @enters) + 2 * headway
 }
 
 // How many trains enter no later than this minute.
@@ -189,9 +219,15 @@ pub fn Track.admit(
 
   enters = @next_slot(direction, ready, minutes)
   at = @entered_by(enters)
-  is_close = @passages.get(at - 1) is some(ahead)
-    and enters < ahead.first_behind(direction, minutes) + 2 * @headway
-  @is_close_behind.insert(at, is_close)
-  @passages.insert(at, Passage { train, direction, enters, leaves: enters + minutes })
+  added = Passage { train, direction, enters, leaves: enters + minutes }
+  if @passages.get(at) is some(behind) {
+    @is_close_behind[at] = behind.is_close_behind(added, @headway)
+  }
+
+  @is_close_behind.insert(
+    at,
+    @passages.get(at - 1) is some(ahead) and added.is_close_behind(ahead, @headway),
+  )
+  @passages.insert(at, added)
   at
 }

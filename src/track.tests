@@ -50,3 +50,12 @@ test slot_among_closures {
   91, 11  => 150
   150, 10 => 150
 }
+
+test "a search that stops short can be taken up again, and finds the same slot" {
+  var track = Track("T", [closed("T", 50, 60), closed("T", 140, 150)], 2)
+  for enters in [100, 115, 130] { _ = track.admit("other", :outbound, enters, 10) }
+
+  paused = track.next_slot(:inbound, 95, 10, latest: each(95..150))
+  expect track.next_slot(:inbound, paused, 10) == 150
+  expect track.next_slot(:inbound, 95, 10, latest: 100) == 112
+}

@@ -15,6 +15,14 @@ const year = 366 * 24 * 60
 data Section is Json { from: Text, to: Text, tracks: List<Text> }
 data Leg is Json { departs: Int, arrives: Int }
 data Train is Json { name: Text, class: Text, from: Text, to: Text, legs: List<Leg> }
+
+data Rate is Json {
+  per_minute: Int = 10_000,
+  cancellation: Int = 100_000_000,
+  priority: Int? = none,
+  longest_wait: Int? = none,
+}
+
 data Job is Json { track: Text, minutes: Int = 1, shortest_closure: Int = 1 }
 data Closure is Json { track: Text, from: Int, until: Int }
 
@@ -45,6 +53,19 @@ fn rush_hour_train(number: Int) -> Train {
   }
 }
 
+// The expresses take each section's first track all year, and leave no gap for a slow freight
+// train.
+fn express_or_freight(number: Int) -> Train {
+  (class, minutes) = if number % 2 == 0 { ("priority 9", 1) } else { ("priority 0", 200) }
+  starts = 10_000 + 50 * number
+  legs = List.filled_by(legs_per_train, i => Leg {
+    departs: starts + minutes * i,
+    arrives: starts + minutes * (i + 1),
+  })
+
+  Train { ..rush_hour_train(number), class, legs }
+}
+
 // Each of the first `jobs` tracks has a minute's work.
 fn largest_tender(closes_at: Moment, jobs: Size, make_train: fn(Int) -> Train) -> Text {
   line = List.filled_by(sections, i => Section {
@@ -53,14 +74,19 @@ fn largest_tender(closes_at: Moment, jobs: Size, make_train: fn(Int) -> Train) -
     tracks: List.filled_by(8, track => name("track", 8 * i + track)),
   })
 
-  rate = json.object().put("per_minute", 10_000).put("cancellation", 100_000_000)
+  var charges = Map<Text, Rate>()
+  charges["express"] = Rate {}
+  for priority in 0..10 {
+    charges["priority {priority}"] = Rate { priority, longest_wait: 1440 }
+  }
+
   terms = json.object()
     .put("starts_at", closes_at)
     .put("line", line)
     .put("timetable", List.filled_by(trains, i => make_train(i)))
     .put("headway", 1)
     .put("longest_wait", 1440)
-    .object("charges", json.object().object("express", rate))
+    .put("charges", charges)
     .put("overrun_fee", 10_000)
     .put("work", List.filled_by(jobs, i => Job { track: name("track", i) }))
     .object("window", json.object().put("from", 0).put("until", year))
@@ -164,6 +190,37 @@ fn check(what: Str, found: json.Node, expected: Str) {
   if found.json() != expected { panic("{what} is {found.json()}, and not {expected}") }
 }
 
+// Tries a tender's terms, and then takes it from publishing to billing, with closures that do its
+// work and cause this much disruption. A run that took over a second would be refused as a bill.
+fn check_priorities(
+  division: web.Client,
+  ann: web.Client,
+  make_train: fn(Int) -> Train,
+  plan: [Closure],
+  charge: Str,
+) {
+  tender = largest_tender(Clock.now() + 10s, plan.size, make_train)
+  id = publish(division, tender)
+  bid(ann, id, 0, plan)
+
+  terms = json.parse(tender).at("terms").decode<json.RawJson>()
+  closed = json.object().put("closures", plan).finish()
+  wait_for_ranking(ann, id)
+  for reply in [
+    call(
+      division,
+      "POST",
+      "/trial",
+      json.object().put("terms", terms).put("closures", plan).finish(),
+    ),
+    call(ann, "POST", "/tenders/{id}/trial", closed),
+    call(ann, "GET", "/tenders/{id}/ranking/1"),
+    call(division, "PUT", "/tenders/{id}/actual", closed),
+  ] {
+    check("the charge with priorities", reply.at("disruption").at("charge"), charge)
+  }
+}
+
 fn main() {
   var server = start()
   (division, ann, bo) =
@@ -223,6 +280,8 @@ fn main() {
     )
     check("the bill", call(ann, "GET", "/tenders/{id}/bill").at("total"), total)
   }
+
+  check_priorities(division, ann, express_or_freight, many_tracks_closed(until: 1), "0.00")
 
   if exec.stop(server, :term, 10s) is not :exited(0) { panic("the server didn't stop cleanly") }
 }
