@@ -157,7 +157,8 @@ fn expect_agreement(world: World) {
   expect run.outcomes == outcomes
   for name, track in run.tracks {
     expected = trips.filter(it => it.track == name).sorted_by(it => it.enters)
-    expect track.passages.map(it => (it.train, it.direction is :outbound, it.enters, it.leaves))
+    expect track.passages_in_order()
+        .map(it => (it.train, it.direction is :outbound, it.enters, it.leaves))
       == expected.map(it => (it.train, it.step > 0, it.enters, it.leaves))
   }
 }
@@ -224,8 +225,8 @@ test "taking out the lower trains changes nothing for the rest" (seed: u64) {
     }
 
     for name, track in whole.tracks {
-      expect alone.tracks[name].passages
-        == track.passages.filter(passage => kept.any(it => it.name == passage.train))
+      expect alone.tracks[name].passages_in_order()
+        == track.passages_in_order().filter(passage => kept.any(it => it.name == passage.train))
     }
   }
 }

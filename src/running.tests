@@ -12,7 +12,8 @@ test "trains run on time if the closures are out of their way" {
 test "opposing trains take turns on a single open track" {
   run = run_trains(samples.terms(), [closed("AB1", 420, 540)])
   expect run.outcomes == [:arrived(0), :arrived(7)]
-  expect run.tracks["AB2"].passages.map(it => (it.enters, it.leaves)) == [(480, 490), (492, 507)]
+  expect run.tracks["AB2"].passages_in_order().map(it => (it.enters, it.leaves))
+    == [(480, 490), (492, 507)]
 }
 
 test "a train waits for a blocked section, and is canceled after a long wait" {

@@ -58,8 +58,12 @@ spec fn leave_no_room(ahead: Passage, behind: Passage, headway: Int) -> Bool {
 
 pub type Track {
   pub readonly headway: Headway,
-  pub readonly closures: List<Closure>,       // These may overlap.
-  pub readonly passages: List<Passage> = [],  // in the order that they enter
+  pub readonly closures: List<Closure>,                              // These may overlap.
+  pub readonly passages: ProofOnly<List<Passage>> = proof_only([]),  // in the order that they enter
+  // A lower train may go ahead of thousands of higher ones. So the passages stay in the order that
+  // they were given, and only their positions move. A timetable has at most 10,000 trains.
+  given: List<Passage> = [],
+  positions: List<u16> = [],
   // For each closure, when it and all before it have ended, so that a search can start past them.
   ended_by: List<Int>,
   // For each passage, whether no train could fit between it and the one before. A search can then
@@ -81,6 +85,8 @@ pub type Track {
       )
     }
   }
+  claim @positions.size == @passages.size
+  claim every i in 0..@passages.size { @given.get(@positions[i]) == @passages[i] }
   claim @is_close_behind.size == @passages.size
   claim every i in 0..@passages.size {
     if @is_close_behind[i] {
@@ -108,6 +114,18 @@ pub fn Track.new(name: Str, closures: [Closure], headway: Headway) -> Track {
   }
 
   Track { headway, closures: own, ended_by }
+}
+
+pub fn Track.passages_in_order(self) -> List<Passage> {
+  claim result == @passages
+
+  @positions.map(position => @given[position])
+}
+
+fn Track.passage_at(self, at: Int) -> read Passage? {
+  claim result == @passages.get(at)
+
+  @given[try @positions.get(at)]
 }
 
 // Whether a train could enter at this minute, without moving any that has been given the track.
@@ -167,14 +185,15 @@ pub fn Track.next_slot(
     }
 
     if enters > latest { return enters }
-    other = @passages.get(next_train) else return enters
+    other = @passage_at(next_train) else return enters
     if enters + @headway <= other.last_ahead(direction, minutes) { return enters }
 
     // It has to go behind that train, and the whole of the queue that follows it.
     next_train += 1
     while @is_close_behind.get(next_train) is some(true) { next_train += 1 }
 
-    enters = max(enters, @passages[next_train - 1].first_behind(direction, minutes) + @headway)
+    last = @given[@positions[next_train - 1]]
+    enters = max(enters, last.first_behind(direction, minutes) + @headway)
   }
 }
 
@@ -197,8 +216,8 @@ fn Track.entered_by(self, minute: Int) -> Size {
   claim result <= @passages.size
   claim every i, passage in @passages { (i < result) == (passage.enters <= minute) }
 
-  if @passages.last() is some(last) and last.enters <= minute { return @passages.size }
-  @passages.partition_point(it => it.enters <= minute)
+  if @positions.last() is some(last) and @given[last].enters <= minute { return @positions.size }
+  @positions.partition_point(position => @given[position].enters <= minute)
 }
 
 // Gives the train the next slot, and moves no other. Returns its position in `passages`.
@@ -220,14 +239,16 @@ pub fn Track.admit(
   enters = @next_slot(direction, ready, minutes)
   at = @entered_by(enters)
   added = Passage { train, direction, enters, leaves: enters + minutes }
-  if @passages.get(at) is some(behind) {
+  if @passage_at(at) is some(behind) {
     @is_close_behind[at] = behind.is_close_behind(added, @headway)
   }
 
   @is_close_behind.insert(
     at,
-    @passages.get(at - 1) is some(ahead) and added.is_close_behind(ahead, @headway),
+    @passage_at(at - 1) is some(ahead) and added.is_close_behind(ahead, @headway),
   )
-  @passages.insert(at, added)
+  @passages = proof_only(@passages[..at] + [added] + @passages[at..])
+  @positions.insert(at, u16(@given.size))
+  @given.push(added)
   at
 }

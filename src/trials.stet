@@ -59,6 +59,6 @@ fn run_trial(terms: Terms, closures: ActualClosures) -> TrialResult {
   run = run_trains(terms, closures)
   TrialResult {
     disruption: Disruption.of(terms, run.outcomes),
-    tracks: Map.of_pairs(run.tracks.map((name, used) => (name, used.passages))),
+    tracks: Map.of_pairs(run.tracks.map((name, used) => (name, used.passages_in_order()))),
   }
 }

@@ -66,6 +66,11 @@ fn express_or_freight(number: Int) -> Train {
   Train { ..rush_hour_train(number), class, legs }
 }
 
+// All use each section's first track, and each goes ahead of all the trains of a higher priority.
+fn lowest_first(number: Int) -> Train {
+  Train { ..rush_hour_train(number), class: "priority {number / 1000}", legs: train(number).legs }
+}
+
 // Each of the first `jobs` tracks has a minute's work.
 fn largest_tender(closes_at: Moment, jobs: Size, make_train: fn(Int) -> Train) -> Text {
   line = List.filled_by(sections, i => Section {
@@ -282,6 +287,7 @@ fn main() {
   }
 
   check_priorities(division, ann, express_or_freight, many_tracks_closed(until: 1), "0.00")
+  check_priorities(division, ann, lowest_first, many_tracks_closed(until: 1), "0.00")
 
   if exec.stop(server, :term, 10s) is not :exited(0) { panic("the server didn't stop cleanly") }
 }
