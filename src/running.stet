@@ -24,6 +24,12 @@ fn goes_first(a: Waiting, b: Waiting) -> Bool {
   (-a.priority, a.ready, a.train) < (-b.priority, b.ready, b.train)
 }
 
+spec fn has_every_track(terms: Terms, tracks: Map<Text, Track>) -> Bool {
+  every section in terms.line {
+    every name in section.tracks { tracks.has(name) }
+  }
+}
+
 spec fn know_their_closures(tracks: Map<Text, Track>, closures: [Closure]) -> Bool {
   every name, track in tracks {
     every closure in closures { closure.track != name or track.closures.has(closure) }
@@ -72,7 +78,7 @@ pub fn run_trains(terms: Terms, closures: [Closure]) -> Run {
   spec var journeys: [List<Trip>] = terms.timetable.map(_ => [])
   spec var has_ended = terms.timetable.map(_ => false)
   while queue.pop(goes_first) is some(waiting) {
-    invariant know_their_closures(tracks, closures)
+    invariant has_every_track(terms, tracks) and know_their_closures(tracks, closures)
     invariant every _, track in tracks { track.headway == terms.headway }
     invariant has_each_once(queue.items(), has_ended)
     invariant wait_in_place(terms, queue.items(), journeys)
@@ -89,9 +95,8 @@ pub fn run_trains(terms: Terms, closures: [Closure]) -> Run {
     minutes = leg.arrives - leg.departs
     latest = leg.departs + terms.longest_wait_at(rates[waiting.train])
 
-    (name, enters) = soonest_track(
-      tracks, section, direction, waiting.ready, minutes, latest,
-    ) else {
+    slot = soonest_track(tracks, section, direction, waiting.ready, minutes, latest)
+    (name, enters) = slot else {
       outcomes[waiting.train] = :canceled(section.entrance(direction))
       spec has_ended = has_ended.with_item_at(waiting.train, true)
       continue
@@ -128,6 +133,7 @@ fn soonest_track(
   latest: Int,
 ) -> (Name, Int)? {
   require ready <= latest
+  proved require every name in section.tracks { tracks.has(name) }
   claim if result is some((name, enters)) {
     section.tracks.has(name)
       and ready <= enters <= latest
@@ -145,7 +151,21 @@ fn soonest_track(
   // horizon that doubles, and the work is in proportion to the train's wait.
   var slots = List.filled(section.tracks.size, ready), horizon = ready
   loop {
+    invariant slots.size == section.tracks.size and horizon >= ready
+    invariant every i, name in section.tracks {
+      ready <= slots[i] and tracks[name].has_no_room(direction, ready, slots[i], minutes)
+    }
+
     for at, name in section.tracks {
+      invariant slots.size == section.tracks.size
+      invariant every i, other in section.tracks {
+        ready <= slots[i] and tracks[other].has_no_room(direction, ready, slots[i], minutes)
+      }
+
+      invariant every i in 0..at {
+        slots[i] > horizon or tracks[section.tracks[i]].has_room(direction, slots[i], minutes)
+      }
+
       if slots[at] <= horizon {
         slots[at] = tracks[name].next_slot(direction, slots[at], minutes, horizon)
       }

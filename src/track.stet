@@ -239,14 +239,11 @@ pub fn Track.admit(
   enters = @next_slot(direction, ready, minutes)
   at = @entered_by(enters)
   added = Passage { train, direction, enters, leaves: enters + minutes }
-  if @passage_at(at) is some(behind) {
-    @is_close_behind[at] = behind.is_close_behind(added, @headway)
-  }
+  is_close = @passage_at(at - 1) is some(ahead) and added.is_close_behind(ahead, @headway)
+  next_is_close = @passage_at(at) is some(behind) and behind.is_close_behind(added, @headway)
 
-  @is_close_behind.insert(
-    at,
-    @passage_at(at - 1) is some(ahead) and added.is_close_behind(ahead, @headway),
-  )
+  @is_close_behind.insert(at, is_close)
+  if next_is_close { @is_close_behind[at + 1] = true }
   @passages = proof_only(@passages[..at] + [added] + @passages[at..])
   @positions.insert(at, u16(@given.size))
   @given.push(added)
