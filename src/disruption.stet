@@ -102,6 +102,16 @@ pub fn Disruption.caused_by(terms: Terms, closures: [Closure]) -> Disruption {
   Disruption.of(terms, run_trains(terms, closures).outcomes)
 }
 
+// Whatever is closed, no train is later than its class may be, or costs more than canceling it.
+pub proof fn no_delay_costs_more_than_canceling(terms: Terms, closures: [Closure], number: Size) {
+  require terms.are_sound()
+  claim if run_trains(terms, closures).outcomes.get(number) is some(:arrived(late)) {
+    terms.charges.get(terms.timetable[number].class) is some(rate)
+      and late <= (rate.longest_wait else terms.longest_wait)
+      and owed_for(terms, number, :arrived(late)) <= rate.cancellation
+  }
+}
+
 // Fails unless every train is on time with nothing closed, since a contractor would otherwise pay
 // for the timetable's own conflicts.
 pub fn check_runs_on_time(terms: Terms) {

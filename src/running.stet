@@ -1,10 +1,10 @@
 // Runs a timetable through a set of closures. Trains are served by priority, and those of one
 // priority are first come, first served.
-part journeys
+part journeys, precedence
 
 import ./plans { Closure }
 import ./terms { Direction, Length, Name, Priority, Route, Section, Terms, Train, Wait }
-import ./track { misses, Passage, Track }
+import ./track { keeps_clear, misses, Passage, Track }
 
 pub type Outcome = arrived(late: Wait) | canceled(at: Name)
 
@@ -50,6 +50,8 @@ pub fn run_trains(terms: Terms, closures: [Closure]) -> Run {
   claim are_on_tracks(result.journeys, result.tracks)
   claim has_only_trips(result.tracks, result.journeys)
 
+  claim wait_for_no_lower_train(terms, closures, result.journeys, result.outcomes)
+
   claim every _, track in result.tracks { track.headway == terms.headway }
   claim every name, track in result.tracks {
     every closure in closures {
@@ -67,6 +69,8 @@ pub fn run_trains(terms: Terms, closures: [Closure]) -> Run {
   var outcomes = List.filled(terms.timetable.size, Outcome.arrived(0)), queue = Heap<Waiting>()
   for at, train in terms.timetable {
     invariant are_at_their_starts(terms, queue.items(), at)
+    invariant is_heap(queue.items(), goes_first)
+    invariant every it in queue.items() { it.priority == priority_of(terms, it.train) }
 
     priority = rates[at].priority else 0
     queue.push(
@@ -84,9 +88,16 @@ pub fn run_trains(terms: Terms, closures: [Closure]) -> Run {
     invariant wait_in_place(terms, queue.items(), journeys)
     invariant explain_outcomes(terms, journeys, outcomes, has_ended)
     invariant are_on_tracks(journeys, tracks) and has_only_trips(tracks, journeys)
+    invariant have_only_own_closures(tracks, closures)
+    invariant is_heap(queue.items(), goes_first)
+    invariant are_next_in_priority(terms, queue.items(), journeys)
+    invariant every at, outcome in outcomes { has_ended[at] or outcome is :arrived(_) }
+    invariant wait_for_no_lower_train(terms, closures, journeys, outcomes)
 
     prove not has_ended[waiting.train]
+    prove queue.items().count(it => it.train == waiting.train) == 0
     prove every it in queue.items() { it.train != waiting.train }
+    prove every it in queue.items() { it.priority <= waiting.priority }
 
     train = terms.timetable[waiting.train]
     direction = routes[waiting.train].direction
@@ -97,15 +108,34 @@ pub fn run_trains(terms: Terms, closures: [Closure]) -> Run {
 
     slot = soonest_track(tracks, section, direction, waiting.ready, minutes, latest)
     (name, enters) = slot else {
+      proof full_tracks_force_a_wait(
+        terms,
+        closures,
+        tracks,
+        journeys,
+        waiting.train,
+        may_wait(terms, train) + 1,
+      )
+      proof waits_outlast_an_ending(
+        terms,
+        closures,
+        journeys,
+        outcomes,
+        waiting.train,
+        :canceled(section.entrance(direction)),
+      )
       outcomes[waiting.train] = :canceled(section.entrance(direction))
       spec has_ended = has_ended.with_item_at(waiting.train, true)
       continue
     }
 
     late = enters - leg.departs
+    proof full_tracks_force_a_wait(terms, closures, tracks, journeys, waiting.train, late)
     edit chosen = tracks.get(name) else panic("every track of the line is there")
     position = chosen.admit(train.name, direction, enters, minutes)
     spec trip = Trip { track: name, passage: chosen.passages[position] }
+    prove trip.passage.leaves == leg.arrives + late
+    proof waits_stay_forced(terms, closures, journeys, outcomes, waiting.train, trip)
     spec journeys = journeys.with_item_at(waiting.train, journeys[waiting.train] + [trip])
     if train.legs.get(waiting.leg + 1) is some(next) {
       queue.push(
@@ -113,6 +143,14 @@ pub fn run_trains(terms: Terms, closures: [Closure]) -> Run {
         goes_first,
       )
     } else {
+      proof waits_outlast_an_ending(
+        terms,
+        closures,
+        journeys,
+        outcomes,
+        waiting.train,
+        :arrived(late),
+      )
       outcomes[waiting.train] = :arrived(late)
       spec has_ended = has_ended.with_item_at(waiting.train, true)
     }

@@ -51,6 +51,17 @@ spec fn leaves_gap(
   }
 }
 
+pub spec fn keeps_clear(
+  other: Passage,
+  direction: Direction,
+  enters: Int,
+  leaves: Int,
+  gap: Int,
+) -> Bool {
+  keeps_gap(other, direction, enters, leaves, gap)
+    or leaves_gap(other, direction, enters, leaves, gap)
+}
+
 // A train between these two would need a headway on each side.
 spec fn leave_no_room(ahead: Passage, behind: Passage, headway: Int) -> Bool {
   not keeps_gap(ahead, behind.direction, behind.enters, behind.leaves, 2 * headway)
@@ -132,10 +143,7 @@ fn Track.passage_at(self, at: Int) -> read Passage? {
 pub spec fn Track.has_room(self, direction: Direction, enters: Int, minutes: Int) -> Bool {
   leaves = enters + minutes
   is_open = every closure in @closures { misses(closure, enters, leaves) }
-  is_open and every other in @passages {
-    keeps_gap(other, direction, enters, leaves, @headway)
-      or leaves_gap(other, direction, enters, leaves, @headway)
-  }
+  is_open and every other in @passages { keeps_clear(other, direction, enters, leaves, @headway) }
 }
 
 pub spec fn Track.has_no_room(
@@ -235,6 +243,7 @@ pub fn Track.admit(
     and added.direction == direction
     and added.enters == (old self).next_slot(direction, ready, minutes)
     and added.leaves == added.enters + minutes
+  claim if (old self).has_room(direction, ready, minutes) { @passages[result].enters == ready }
 
   enters = @next_slot(direction, ready, minutes)
   at = @entered_by(enters)
