@@ -189,17 +189,11 @@ fn soonest_track(
   // horizon that doubles, and the work is in proportion to the train's wait.
   var slots = List.filled(section.tracks.size, ready), horizon = ready
   loop {
-    invariant slots.size == section.tracks.size and horizon >= ready
     invariant every i, name in section.tracks {
       ready <= slots[i] and tracks[name].has_no_room(direction, ready, slots[i], minutes)
     }
 
     for at, name in section.tracks {
-      invariant slots.size == section.tracks.size
-      invariant every i, other in section.tracks {
-        ready <= slots[i] and tracks[other].has_no_room(direction, ready, slots[i], minutes)
-      }
-
       invariant every i in 0..at {
         slots[i] > horizon or tracks[section.tracks[i]].has_room(direction, slots[i], minutes)
       }
