@@ -195,34 +195,36 @@ fn check(what: Str, found: json.Node, expected: Str) {
   if found.json() != expected { panic("{what} is {found.json()}, and not {expected}") }
 }
 
-// Tries a tender's terms, and then takes it from publishing to billing, with closures that do its
-// work and cause this much disruption. A run that took over a second would be refused as a bill.
-fn check_priorities(
-  division: web.Client,
-  ann: web.Client,
-  make_train: fn(Int) -> Train,
-  plan: [Closure],
-  charge: Str,
-) {
-  tender = largest_tender(Clock.now() + 10s, plan.size, make_train)
-  id = publish(division, tender)
-  bid(ann, id, 0, plan)
-
-  terms = json.parse(tender).at("terms").decode<json.RawJson>()
-  closed = json.object().put("closures", plan).finish()
-  wait_for_ranking(ann, id)
+// Judges, tries and bills a tender on which Ann's plan is out of the trains' way.
+fn check_undisturbed(division: web.Client, id: Str) {
+  wait_for_ranking(division, id)
+  closed = json.object().put("closures", many_tracks_closed(until: 1)).finish()
   for reply in [
-    call(
-      division,
-      "POST",
-      "/trial",
-      json.object().put("terms", terms).put("closures", plan).finish(),
-    ),
-    call(ann, "POST", "/tenders/{id}/trial", closed),
-    call(ann, "GET", "/tenders/{id}/ranking/1"),
+    call(division, "GET", "/tenders/{id}/ranking/1"),
+    call(division, "POST", "/tenders/{id}/trial", closed),
     call(division, "PUT", "/tenders/{id}/actual", closed),
   ] {
-    check("the charge with priorities", reply.at("disruption").at("charge"), charge)
+    check("the charge with priorities", reply.at("disruption").at("charge"), "0.00")
+  }
+}
+
+// Publishes a tender whose body is as large as it may be, and tries its terms with the most
+// closures.
+fn check_largest_trial(division: web.Client) {
+  compact = largest_tender(Clock.now() + 1h, closures, lowest_first)
+  tender = compact.replace(`"line":`, `"line":` + " ".repeat((16 << 20) - compact.size))
+  id = publish(division, tender)
+
+  (_, terms_to_end) = tender.cut_text(`"terms":`)
+  closed = json.object().put("closures", early_overruns()).finish()
+  tried = call(
+    division,
+    "POST",
+    "/trial",
+    closed.trim_suffix("}") + `,"terms":` + (terms_to_end else panic("a tender has terms")),
+  )
+  if tried.root().json() != call(division, "POST", "/tenders/{id}/trial", closed).root().json() {
+    panic("the terms were tried differently once they were published")
   }
 }
 
@@ -243,6 +245,12 @@ fn main() {
 
   busy = publish(division, largest_tender(Clock.now() + 15s, 8 * legs_per_train, rush_hour_train))
   bid(ann, busy, 0, longest_queues())
+
+  mixed = publish(division, largest_tender(Clock.now() + 15s, closures, express_or_freight))
+  bid(ann, mixed, 0, many_tracks_closed(until: 1))
+
+  layered = publish(division, largest_tender(Clock.now() + 15s, closures, lowest_first))
+  bid(ann, layered, 0, many_tracks_closed(until: 1))
 
   _ = exec.stop(server, :kill, 0s)
   server = start()
@@ -286,8 +294,8 @@ fn main() {
     check("the bill", call(ann, "GET", "/tenders/{id}/bill").at("total"), total)
   }
 
-  check_priorities(division, ann, express_or_freight, many_tracks_closed(until: 1), "0.00")
-  check_priorities(division, ann, lowest_first, many_tracks_closed(until: 1), "0.00")
+  for tender in [mixed, layered] { check_undisturbed(division, tender) }
+  check_largest_trial(division)
 
   if exec.stop(server, :term, 10s) is not :exited(0) { panic("the server didn't stop cleanly") }
 }
