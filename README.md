@@ -33,6 +33,8 @@ Those two settings create the division's account. `HOST`, `PORT` and `DATA` defa
 Ann is cheaper, but holds a train for 7 minutes, which costs 143.50, so Bo wins. Bo then overruns into the same train, and is billed 3893.50.
 
 ## Before a division publishes
+- **Try the terms first.** They can't be corrected, and a poor choice of priorities starves the lower classes. `POST /trial` shows what any closures would do under them.
+- **Priorities can change which tracks trains take, and so can get a timetable refused.** On two tracks, an outbound local at 100–130 runs on time beside an outbound express at 105–115 and an inbound one at 118–128. If the expresses go first, they take a track each and hold it up.
 - **A rare workable timetable is refused.** A timetable doesn't name each train's track, and trains choose without looking ahead. On two tracks with a headway of 2, that happens to outbound trains at 20–30, 20–40 and 40–60, with an inbound one at 40–60.
 - **You can't reject a winner,** even if you've revoked that contractor or the only bid is absurdly high. Nor can you cancel a tender after closing.
 - **Sealed bids need a neutral host.** They're sealed against callers only. Whoever runs the server can read them in the data folder, and the log shows which account bid and when.
@@ -46,6 +48,7 @@ All but the first two rows need `Authorization: Bearer TOKEN`. A refusal has an 
 | `GET /healthz` | anyone | Says that the server is up |
 | `POST /logout` | signed in | Ends the session |
 | `GET /contractors`; `PUT`, `DELETE /contractors/:name` | division | Lists, approves and revokes those who may bid |
+| `POST /trial` | division | Takes `terms` and `closures`, and replies as a trial would on a tender with those terms. Saves nothing |
 | `POST /tenders` | division | Publishes a `title`, `closes_at` and `terms` |
 | `POST /tenders/:id/cancel` | division | Calls a tender off before closing |
 | `GET /tenders` | signed in | Lists the newest first. Takes `limit`, and the last page's `next` as `from` |
@@ -58,12 +61,13 @@ All but the first two rows need `Authorization: Bearer TOKEN`. A refusal has an 
 | `GET /tenders/:id/bill` | division, winner | Shows the overruns and what they cost |
 
 ## Terms
-[example/terms.json](example/terms.json) has every field. Times are whole minutes from `starts_at`, for up to 366 days, and money has two decimal places.
+[example/terms.json](example/terms.json) has every required field. Times are whole minutes from `starts_at`, for up to 366 days, and money has two decimal places.
 
 - `line`: up to 200 sections in order, each with 1 to 8 named tracks.
 - `timetable`: up to 10,000 train runs and 100,000 legs. A train has a leg for each section that it crosses. Nothing repeats, so list each day's runs.
 - `headway`: the least gap between two trains on a track. `longest_wait`: how long a train may wait before it's canceled.
 - `charges`: for each class of train, the cost of a minute's delay and of a cancellation. `overrun_fee`: the cost of each minute that a track is closed outside the plan.
+- A class in `charges` may also have a `priority` from 0 to 9, which is 0 if it's left out, and its own `longest_wait` from 0 to 1,440, which replaces the tender's. The terms show each just where it was given.
 - `work`: how many `minutes` each track has to be closed, counting only closures of at least `shortest_closure`.
 - `window`: when a plan may close tracks. A plan has up to 1,000 closures.
 
@@ -71,10 +75,14 @@ A plan may close only tracks that have a job. Otherwise it gets 422 with the cod
 
 A report or a trial has up to 2,000 closures, of any track of the line. They may lie up to 366 days outside the terms' times, so a track that was closed half an hour before `starts_at` is `"from": -30`.
 
-## How trains run
-Trains are served in the order that they're ready to leave a station, and then in the timetable's order. Each takes the first minute at which it fits on any track of the section. It may go ahead of trains already given that track, or between two of them, but never moves one. It fits if it's clear of every closure, and if of it and each other train on the track, the later keeps the headway: it enters and leaves at least a headway after one going its way, or enters a headway after an opposing one has left. A trial lists each track's passages in the order that they enter.
+`POST /trial` checks its terms as publishing does, and then its closures. It has no closing time, so `starts_at` may be in the past. A tender's body may be up to 16 MiB and a trial's 1 MiB, so this one's may be 17.
 
-A train never makes up time, and is charged for its lateness at its last station. If its waits would add up to more than `longest_wait`, it's canceled where it stands, and is charged the cancellation alone.
+## How trains run
+A train is given its whole journey, or is canceled, before any train of a lower `priority` is given anything, even if the lower one was ready first. Lower trains also keep clear of the legs that a higher one ran before it was canceled.
+
+Trains of equal priority, whatever their classes, are served in the order that they're ready to leave a station, and then in the timetable's order. Each takes the first minute at which it fits on any track of the section. It may go ahead of trains already given that track, or between two of them, but never moves one. It fits if it's clear of every closure, and if of it and each other train on the track, the later keeps the headway: it enters and leaves at least a headway after one going its way, or enters a headway after an opposing one has left. A trial lists each track's passages in the order that they enter.
+
+A train never makes up time, and is charged for its lateness at its last station. If its waits would add up to more than its class's `longest_wait`, or else the tender's, it's canceled where it stands, and is charged the cancellation alone. Being held for a higher train counts like any other wait.
 
 ## Bills
 A bill's `disruption` is what the reported closures cause, just as a trial of them shows. Each minute that a track is closed outside the plan is an overrun, and adds to the `fee`. If there's an overrun, the winner also pays `extra_disruption`, which is what `disruption` exceeds `planned_disruption` by. So it doesn't pay again for what it was ranked on, and a saving never reduces the fee. With no overrun the total is zero, whatever happened to the trains.
@@ -85,14 +93,15 @@ The proofs trust the store and sign-in, and are about calls that return. So it's
 **Running the trains.** It's proved that:
 - Opposing trains are never on one track at once, trains keep the published headway, and none is on a closed track.
 - A train that arrives has crossed each section of its route, on one of that section's tracks, and is as late as it left the last. A canceled one has run the legs up to the station that's named. The tracks have no other passages.
-- No train is early, makes up time, waits longer than `longest_wait` or is on two tracks at once.
+- No train is early, makes up time, waits longer than its class may or is on two tracks at once. No delay costs more than canceling that train.
+- No train waits for one of lower priority. In each minute that it waits, it would fit on none of the section's tracks even with every lower train's passages removed. It's canceled only if that lasts longer than it may wait.
 - A disruption has one line for each late or canceled train, with its name, its minutes or station, and the charge at its class's rates. Its charge is the sum of those lines.
 
-The search for a slot is proved to find the first minute at which a train fits on any of the section's tracks, and giving it that slot moves no other train. The rest is only tested, against a minute-by-minute model: that trains ask in the right order and from the minute that they're ready, which track wins a tie, and that a train is canceled only when its slot is too late.
+The search for a slot is proved to find the first minute at which a train fits on any of the section's tracks, and giving it that slot moves no other train. The rest is only tested, against a minute-by-minute model: that trains of equal priority ask in the right order, and which track wins a tie. It's also only tested that taking the lower trains out of the timetable leaves the rest running just the same.
 
 **Checking input.** It's proved that:
 - The check of a plan passes just those that do all the work, close only tracks of the line that have a job, and keep to the window, with no minute of a track booked twice. Each job then gets as many different minutes as it needs.
-- The check of terms passes just those whose line, charges, timetable and work fit together, and `POST /tenders` saves nothing until its terms have passed. It's only tested that a timetable with conflicts of its own is refused, and that every train whose stations and legs match is found a route.
+- The check of terms passes just those whose line, charges, timetable and work fit together, and `POST /tenders` saves nothing until its terms have passed. Nor does `POST /trial` run any closures until then. It's only tested that a timetable with conflicts of its own is refused, and that every train whose stations and legs match is found a route.
 
 **What's saved.** It's proved, for every route and the closing job, that:
 - Each tender has terms, and closes no later than their window opens. Its terms and closing time never change.
@@ -103,6 +112,6 @@ The search for a slot is proved to find the first minute at which a train fits o
 
 It's checked at every change that only the division approves, publishes, cancels or bills. It's only tested that a good request is accepted, that what's saved is what was sent, and that replies show what's saved.
 
-**Secrets.** It's proved that no route can look inside a bid for anyone else before closing, or inside a bill for anyone but the winner and the division. Nor does any read's reply or refusal depend on whether there is one. That covers the reads that src/privacy.stet lists, which is all of today's, and trusts each handler to send what its reply function returns. That writes give nothing away is only tested, and how long a reply takes isn't covered. Nothing is secret from whoever can read the server's data folder.
+**Secrets.** It's proved that no route can look inside a bid for anyone else before closing, or inside a bill for anyone but the winner and the division. Nor does any read's reply or refusal depend on whether there is one. That covers the reads that src/privacy.stet lists, which is all of today's that look at saved data, and trusts each handler to send what its reply function returns. That writes give nothing away is only tested, and how long a reply takes isn't covered. Nothing is secret from whoever can read the server's data folder.
 
-Also only tested: crashes and disk faults during bidding and closing, bids that race the closing, and the largest tender.
+Also only tested: crashes and disk faults during bidding and closing, bids that race the closing, the largest tender, and that `POST /trial` is the division's alone and answers as a published tender would.
