@@ -1,7 +1,7 @@
 # Notes
 
 ## Open questions
-None.
+- Did the owner want a trial's `rank` while bidding is open? That's when contractors would like to know what it takes to win, but a few dozen trials at different prices would give away every sealed total to the cent, against rule 5. So `rank` is `null` until the tender is ranked, and only `total` helps a contractor to choose its bid. Changing that means giving up sealed bids.
 
 ## Rules that must always hold
 1. Opposing trains are never on the same track at once in an evaluation, whatever their priorities, and no train is on a closed track.
@@ -16,11 +16,16 @@ None.
 10. A train leaves at the first minute at which it fits.
 11. No train is delayed or canceled by one of lower priority. With all the lower trains taken out of the timetable, it runs just the same.
 12. No train waits longer than its class may, and no delay costs more than canceling that train.
+13. A trial's `total` is its price plus the delays and cancellations that it lists.
+14. Closures that wouldn't pass as a plan are never given a place.
+15. A trial saves nothing, and changes no bid or ranking.
 
 ## Other rules
 - Each tender sets a longest wait, and a class may have its own instead. Charges are refused if a class's cancellation costs less than its wait, since blocking the line could then beat keeping trains moving.
 - A class's `priority` or `longest_wait` may be left out, but `null` gets 400, as it isn't a whole number.
 - `POST /trial` reports any flaw in the terms before any in the closures, even a 422 before a 400.
+- A trial's `rank` is `null` while its tender is `bidding` or `judging`, and for good if it's canceled, even if it has no bids or only the caller's.
+- A trial with a bad `price` gets its 400 before any 422 for its closures, as a bid does.
 - Only contractors whom the division has approved may bid, since the best bid wins with no further step.
 - Once a tender is ranked, anyone with an account sees every price and plan, so that the ranking can be checked.
 - The division alone says what really happened. It may correct its report at any time, and there is no appeal. A report isn't compared with today's date.
@@ -36,6 +41,6 @@ None.
 - The bids on a canceled tender are never opened.
 - Any closure outside the plan is an overrun, including an early start or another track.
 - A bid is judged once, even across an upgrade. If the new build runs trains differently, a tender that was `judging` is ranked on a mix of the two ways, so upgrade while none is at that stage, which lasts seconds.
-- A ranking never changes, and a saved bill stays until a new report replaces it, even if an earlier build worked them out by other rules. A bill's `planned_disruption` is always what the winner was ranked on, though a trial of its plan may now show another amount.
+- A ranking never changes, and a saved bill stays until a new report replaces it, even if an earlier build worked them out by other rules. A bill's `planned_disruption` is always what the winner was ranked on, though a trial of its plan may now show another amount. A trial is placed among the amounts that the bids were ranked on.
 - A name can't have an @ after its first character, since the service can't confirm an email address.
 - Accounts can't be deleted, since their bids are part of the record.
