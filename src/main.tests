@@ -1022,6 +1022,90 @@ test "terms that are tried are refused as in publishing, whatever is wrong with 
   })
 }
 
+fn priced_trial(client: TestClient, tender: Str, price: Money, closures: [Closure]) -> Reply {
+  client.post(
+    "{tender}/trial",
+    json.object().put("price", price).put("closures", closures).finish(),
+  )
+}
+
+// The tender that README.md runs, once it's ranked. Bo wins with 10,000.00, and Ann is second with
+// 10,043.50. Returns the tender, Ann and Bo.
+fn readme_tender(division: TestClient) -> (Text, TestClient, TestClient) {
+  (tender, ann, bo) = (publish(division), contractor(division, "ann"), contractor(division, "bo"))
+  expect bid(ann, tender, 9900, in_the_peak).status() == 200
+  expect bid(bo, tender, 10_000, at_night).status() == 200
+  close(division, tender)
+  (tender, ann, bo)
+}
+
+test "a price adds a total to a trial's reply, and changes nothing else in it" {
+  with_server(() => {
+    (tender, ann, _) = readme_tender(log_in("division"))
+    plain = trial(ann, tender, at_night)
+    shown = `{"disruption":` + no_disruption + `,"tracks":` + plain.json_at("tracks")
+    expect plain.body == shown + "}"
+    expect priced_trial(ann, tender, 9999.99, at_night).body == shown + `,"total":9999.99}`
+  })
+}
+
+test "a trial's total counts its delays and its cancellations" {
+  with_server(() => {
+    division = log_in("division")
+    blocked = [closed("AB1", 0, 511), closed("AB2", 0, 511)]
+    tried = priced_trial(division, publish(division), 1_000_000_000_000, blocked)
+    expect tried.json_at("disruption.delays.0.charge") == "533.00"
+    expect tried.json_at("disruption.cancellations.0.charge") == "5000.00"
+    expect tried.json_at("total") == "1000000005533.00"
+  })
+}
+
+fn body_with_price(price_json: Str, closures_json: Str) -> Text {
+  `{"price":` + price_json + `,"closures":` + closures_json + "}"
+}
+
+test "a trial refuses a price as a bid does, before it checks its closures against the line" {
+  with_server(() => {
+    division = log_in("division")
+    (ann, tender) = (contractor(division, "ann"), publish(division))
+    closures = json.encode([closed(each("AB1", "ZZ9"), 0, 120)])
+    for price in ["-1", "1.001", "null", "1000000000000.01", `"one"`, "true"] {
+      body = body_with_price(price, closures)
+      expect refusal(ann.post("{tender}/trial", body)) == "400 price"
+      expect refusal(ann.put("{tender}/bid", body)) == "400 price"
+    }
+  })
+}
+
+test "a trial reads a price as a bid does" {
+  with_server(() => {
+    division = log_in("division")
+    (ann, tender) = (contractor(division, "ann"), publish(division))
+    for price in ["0", `"1"`, "1e2", "1.000", "1000000000000"] {
+      body = body_with_price(price, json.encode(at_night))
+      expect ann.post("{tender}/trial", body).json_at("total")
+        == ann.put("{tender}/bid", body).json_at("price")
+    }
+  })
+}
+
+test "a price changes no refusal of a trial, and can't be sent with terms" {
+  with_server(() => {
+    division = log_in("division")
+    (tender, ann, _) = readme_tender(division)
+    for (closures, expected) in flawed_closures() {
+      refused = ann.post("{tender}/trial", body_with_price("1", closures))
+      expect refusal(refused) == expected
+      expect refused.body == ann.post("{tender}/trial", `{"closures":` + closures + "}").body
+    }
+
+    expect priced_trial(anonymous(), tender, 1, at_night).status() == 401
+    expect priced_trial(ann, "/tenders/unknown", 1, at_night).status() == 404
+    with_terms = json.object().put("terms", samples.terms()).put("closures", at_night)
+    expect refusal(division.post("/trial", with_terms.put("price", 1).finish())) == "400 price"
+  })
+}
+
 test "each tender's own terms decide its bids, trials, ranking and bill" {
   with_server(() => {
     division = log_in("division")
@@ -1178,6 +1262,7 @@ fn set_up_customer(name: Str) -> Customer {
   (won, open) = (publish_closing_in(division, 5s), publish_closing_in(division, 24h))
   for tender in [won, open] { expect bid(client, tender, 900, at_night).status() == 200 }
   _ = trial(client, open, at_night)
+  _ = priced_trial(client, open, 900, at_night)
   _ = try_terms(division, terms_with_every_field(), json.encode(at_night))
   wait_for_ranking(client, won)
   expect report(division, won, in_the_peak).status() == 200

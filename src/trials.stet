@@ -5,6 +5,7 @@ import json { Json, RawJson }
 import server/http { Later, Request, SignedIn, Staff }
 import server/verbs { Verbs }
 import ./disruption { Disruption }
+import ./money { Money, Price }
 import ./plans { ActualClosures }
 import ./running { run_trains }
 import ./state { database, State }
@@ -25,15 +26,25 @@ pub fn add_routes(edit router: http.Router<Text>) {
   })
 }
 
-pub data Trial is Json { closures: ActualClosures }
-pub data TrialResult is Json { disruption: Disruption, tracks: Map<Text, List<Passage>> }
+pub data Trial { closures: ActualClosures, price: Price? = none }
+pub Trial is Json { null_is_none = false }
+
+// `total` is left out unless the trial has a price.
+pub data TrialResult is Json {
+  disruption: Disruption,
+  tracks: Map<Text, List<Passage>>,
+  total: Money? = none,
+}
 
 fn try_closures(_: SignedIn<Text>, request: Request, id: Str, trial: Trial) -> TrialResult {
   database.read(request, state => trial_reply(state, id, trial))
 }
 
 pub fn trial_reply(state: State, id: Str, trial: Trial) -> TrialResult {
-  run_trial(state.terms_of(id), trial.closures)
+  tried = run_trial(state.terms_of(id), trial.closures)
+  price = trial.price else return tried
+  total = price + tried.disruption.charge
+  TrialResult { ..tried, total }
 }
 
 // One body is read as each of these in turn, so that no flaw in the closures, not even one that
