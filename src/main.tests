@@ -254,6 +254,7 @@ test "before closing, not even the division can tell that Ann has bid" {
 
     for outsider in [bo, division] {
       _ = trial(outsider, tender, at_night)
+      _ = priced_trial(outsider, tender, 1000, at_night)
       _ = try_terms(outsider, samples.terms_json, json.encode(at_night))
       _ = report(outsider, tender, at_night)
     }
@@ -1039,13 +1040,135 @@ fn readme_tender(division: TestClient) -> (Text, TestClient, TestClient) {
   (tender, ann, bo)
 }
 
-test "a price adds a total to a trial's reply, and changes nothing else in it" {
+test "a price adds a total and a rank to a trial's reply, and changes nothing else in it" {
   with_server(() => {
     (tender, ann, _) = readme_tender(log_in("division"))
     plain = trial(ann, tender, at_night)
     shown = `{"disruption":` + no_disruption + `,"tracks":` + plain.json_at("tracks")
     expect plain.body == shown + "}"
-    expect priced_trial(ann, tender, 9999.99, at_night).body == shown + `,"total":9999.99}`
+
+    cases: List<(Money, Text)> = [
+      (9999.99, `,"total":9999.99,"rank":1}`),
+      (10_020, `,"total":10020.00,"rank":2}`),
+      (20_000, `,"total":20000.00,"rank":3}`),
+    ]
+
+    for (price, added) in cases {
+      expect priced_trial(ann, tender, price, at_night).body == shown + added
+    }
+  })
+}
+
+// Returns a trial's total and rank.
+fn placing(tried: Reply) -> Text { "{tried.json_at("total")} {tried.json_at("rank")}" }
+
+test "everyone's trial is placed by total, then by disruption, and then behind the bid" {
+  with_server(() => {
+    division = log_in("division")
+    (tender, ann, bo) = readme_tender(division)
+    (never_approved, before) = (sign_up("cy"), ann.get("{tender}/ranking"))
+    cases: List<(List<Closure>, Money, Text)> = [
+      (in_the_peak, 9856.49, "9999.99 1"),
+      (in_the_peak, 9856.50, "10000.00 2"),
+      (in_the_peak, 9900, "10043.50 3"),
+      (at_night, 10_000, "10000.00 2"),
+      (at_night, 10_043.50, "10043.50 2"),
+      (at_night, 10_043.51, "10043.51 3"),
+    ]
+
+    for (plan, price, expected) in cases {
+      tried = priced_trial(ann, tender, price, plan)
+      expect placing(tried) == expected
+      for other in [bo, division, never_approved] {
+        expect priced_trial(other, tender, price, plan).body == tried.body
+      }
+    }
+
+    expect ann.get("{tender}/ranking").body == before.body
+  })
+}
+
+// These close AB1 for the night's two hours, and then for single minutes after the trains have
+// gone.
+fn closures_numbering(count: Size) -> List<Closure> {
+  at_night[..] + List.filled_by(count - 1, i => closed("AB1", 600 + i, 601 + i))
+}
+
+test "closures that wouldn't pass as a plan get a total and no place" {
+  with_server(() => {
+    (tender, ann, _) = readme_tender(log_in("division"))
+    before = (ann.get("{tender}/ranking").body, ann.get("{tender}/bid").body)
+    not_plans: List<List<Closure>> = [
+      [closed("AB1", 0, 119)],
+      [closed("AB1", 0, 120), closed("BC1", 0, 60)],
+      [closed("AB1", 1400, 1520)],
+      [closed("AB1", -1, 120)],
+      [],
+    ]
+
+    for closures in not_plans {
+      tried = priced_trial(ann, tender, 1, closures)
+      expect tried.status() == 200 and placing(tried) == "1.00 null"
+    }
+
+    expect (ann.get("{tender}/ranking").body, ann.get("{tender}/bid").body) == before
+  })
+}
+
+test "a trial has a place with 1,000 closures, and none with more" {
+  with_server(() => {
+    division = log_in("division")
+    tender = tender_won_with(division, at_night)
+    for (count, expected) in [(1000, "1.00 1"), (1001, "1.00 null"), (2000, "1.00 null")] {
+      expect placing(priced_trial(division, tender, 1, closures_numbering(count))) == expected
+    }
+  })
+}
+
+test "a trial is first on a tender that drew no bids, whatever was bid on another" {
+  with_server(() => {
+    division = log_in("division")
+    (empty, (_, ann, _)) = (publish(division), readme_tender(division))
+    wait_for_ranking(ann, empty)
+    expect placing(priced_trial(ann, empty, 0, in_the_peak)) == "143.50 1"
+    expect placing(priced_trial(ann, empty, 20_000, in_the_peak)) == "20143.50 1"
+  })
+}
+
+test "a trial has no place while bidding is open, or once the tender is canceled" {
+  with_server(() => {
+    division = log_in("division")
+    (ann, tender, other) = (contractor(division, "ann"), publish(division), publish(division))
+    expect placing(priced_trial(ann, tender, 800, in_the_peak)) == "943.50 null"
+    expect ann.get("{tender}/bid").status() == 404
+
+    sealed = bid(ann, tender, 900, at_night)
+    for client in [ann, division] {
+      expect placing(priced_trial(client, tender, 800, in_the_peak)) == "943.50 null"
+    }
+
+    expect ann.get("{tender}/bid").body == sealed.body
+    expect division.post("{tender}/cancel", "").status() == 204
+    close(division, other)
+    expect placing(priced_trial(ann, tender, 800, in_the_peak)) == "943.50 null"
+  })
+}
+
+test "a trial that races the closing is placed among all the bids, or not at all" {
+  set_time_limit(2m)
+  with_server(() => {
+    division = log_in("division")
+    (tender, clients) = tender_with_bids(division)
+    plan = at_night[..] + [closed("AB2", 600, 601)]
+    move_clock(1h)
+    replies = simulate(only: [], () => tasks.map_index(3, i => {
+      wait(1ms * Sim.below(1000))
+      priced_trial(clients[i], tender, 20_000, plan)
+    }))
+
+    for reply in replies { expect reply.json_at("rank") is "null" | "4" }
+    wait_for_ranking(division, tender)
+    expect priced_trial(division, tender, 20_000, plan).json_at("rank") == "4"
   })
 }
 
@@ -1265,6 +1388,7 @@ fn set_up_customer(name: Str) -> Customer {
   _ = priced_trial(client, open, 900, at_night)
   _ = try_terms(division, terms_with_every_field(), json.encode(at_night))
   wait_for_ranking(client, won)
+  _ = priced_trial(client, won, 900, at_night)
   expect report(division, won, in_the_peak).status() == 200
 
   Customer {

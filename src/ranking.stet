@@ -43,3 +43,8 @@ pub fn rank(scores: [Score]) -> List<Score> {
     score => (score.total(), score.disruption, score.sealed_at, score.contractor[..])
   )
 }
+
+// The place that one more bid would take, where 1 wins. It goes behind any bid that it ties with.
+pub fn place_among(scores: [Score], total: Money, disruption: Money) -> Int {
+  1 + scores.count(score => (score.total(), score.disruption) <= (total, disruption))
+}

@@ -7,10 +7,11 @@ import server/verbs { Verbs }
 import ./disruption { Disruption }
 import ./money { Money, Price }
 import ./plans { ActualClosures }
+import ./ranking { place_among, Score }
 import ./running { run_trains }
 import ./state { database, State }
 import ./tenders { check_terms, max_tender_bytes }
-import ./terms { Terms }
+import ./terms { max_closures, Terms }
 import ./track { Passage }
 
 const max_trial_bytes = 1 << 20
@@ -29,11 +30,12 @@ pub fn add_routes(edit router: http.Router<Text>) {
 pub data Trial { closures: ActualClosures, price: Price? = none }
 pub Trial is Json { null_is_none = false }
 
-// `total` is left out unless the trial has a price.
+// `total` and `rank` are left out unless the trial has a price. A `rank` of `some(none)` is null.
 pub data TrialResult is Json {
   disruption: Disruption,
   tracks: Map<Text, List<Passage>>,
   total: Money? = none,
+  rank: Int?? = none,
 }
 
 fn try_closures(_: SignedIn<Text>, request: Request, id: Str, trial: Trial) -> TrialResult {
@@ -41,10 +43,21 @@ fn try_closures(_: SignedIn<Text>, request: Request, id: Str, trial: Trial) -> T
 }
 
 pub fn trial_reply(state: State, id: Str, trial: Trial) -> TrialResult {
-  tried = run_trial(state.terms_of(id), trial.closures)
+  terms = state.terms_of(id)
+  tried = run_trial(terms, trial.closures)
   price = trial.price else return tried
+
   total = price + tried.disruption.charge
-  TrialResult { ..tried, total }
+  place = rivals(state, id, terms, trial.closures)
+    .map(scores => place_among(scores, total, tried.disruption.charge))
+  TrialResult { ..tried, total, rank: some(place) }
+}
+
+// The bids that these closures would be placed among, or none if they get no place. That takes a
+// ranking, since a few trials at different prices would give away the totals of sealed bids.
+fn rivals(state: State, id: Str, terms: Terms, closures: ActualClosures) -> List<Score>? {
+  some(:ranked(scores)) = state.tenders.get(id)?.stage else return none
+  if closures.size <= max_closures and plans.is_acceptable(terms, closures) { scores } else { none }
 }
 
 // One body is read as each of these in turn, so that no flaw in the closures, not even one that
