@@ -228,6 +228,13 @@ fn check_largest_trial(division: web.Client) {
   }
 }
 
+fn check_place(api: web.Client, id: Str, price: Int, plan: [Closure], total: Str, rank: Str) {
+  body = json.object().put("price", price).put("closures", plan).finish()
+  tried = call(api, "POST", "/tenders/{id}/trial", body)
+  check("a trial's total", tried.at("total"), total)
+  check("a trial's rank", tried.at("rank"), rank)
+}
+
 fn main() {
   var server = start()
   (division, ann, bo) =
@@ -268,6 +275,12 @@ fn main() {
   }
 
   check("Bo's total", call(ann, "GET", "/tenders/{wide}/ranking/2").at("total"), "1000000000001.00")
+
+  top_price = 1_000_000_000_000
+  check_place(bo, id, top_price, early_closures(0), "1000000000000.00", "2")
+  check_place(bo, id, 0, early_overruns(), "0.00", "null")
+  check_place(bo, wide, top_price, many_tracks_closed(until: year), "2000000000000.00", "3")
+  check_place(bo, busy, 0, longest_queues(), "144000000000.00", "2")
 
   // Every train is 1,440 minutes late.
   queues = json.object().put("closures", longest_queues()).finish()
