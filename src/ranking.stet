@@ -44,7 +44,22 @@ pub fn rank(scores: [Score]) -> List<Score> {
   )
 }
 
+pub spec fn is_beaten(score: Score, total: Money, disruption: Money) -> Bool {
+  theirs = score.price + score.disruption
+  total < theirs or (total == theirs and disruption < score.disruption)
+}
+
 // The place that one more bid would take, where 1 wins. It goes behind any bid that it ties with.
 pub fn place_among(scores: [Score], total: Money, disruption: Money) -> Int {
+  claim 1 <= result <= scores.size + 1
+
+  // Nobody is told that they'd win unless they beat every bid, and whoever does is told so.
+  claim (result == 1) == every score in scores { is_beaten(score, total, disruption) }
+
+  // In a ranking, the bids that it beats are just those from its place on.
+  claim if is_in_order(scores) {
+    every at, score in scores { is_beaten(score, total, disruption) == (at + 1 >= result) }
+  }
+
   1 + scores.count(score => (score.total(), score.disruption) <= (total, disruption))
 }

@@ -43,6 +43,31 @@ fn try_closures(_: SignedIn<Text>, request: Request, id: Str, trial: Trial) -> T
 }
 
 pub fn trial_reply(state: State, id: Str, trial: Trial) -> TrialResult {
+  claim if succeeds {
+    match trial.price {
+      none => result.total is none and result.rank is none
+      some(price) => result.rank is not none
+        and result.total
+          == price
+            + result.disruption.delays.sum(it => it.charge)
+            + result.disruption.cancellations.sum(it => it.charge)
+    }
+  }
+
+  claim if succeeds and trial.price is not none {
+    (result.rank is some(some(_)))
+      == (state.tenders.row(id)?.stage is some(:ranked(_))
+        and trial.closures.size <= 1000
+        and state.terms.row(id) is some(published)
+        and plans.is_fair(published, trial.closures))
+  }
+
+  claim if succeeds and result.rank is some(some(rank)) {
+    state.tenders.row(id)?.stage is some(:ranked(scores))
+      and result.total is some(total)
+      and rank == place_among(scores, total, result.disruption.charge)
+  }
+
   terms = state.terms_of(id)
   tried = run_trial(terms, trial.closures)
   price = trial.price else return tried
