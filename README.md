@@ -28,9 +28,10 @@ Those two settings create the division's account. `HOST`, `PORT` and `DATA` defa
 
     sleep 12
     as $ann GET /tenders/$id/ranking
+    as $ann POST /tenders/$id/trial '{"price":9856.49,"closures":[{"track":"AB1","from":420,"until":540}]}'
     as $division PUT /tenders/$id/actual '{"closures":[{"track":"AB1","from":0,"until":495}]}'
 
-Ann is cheaper, but holds a train for 7 minutes, which costs 143.50, so Bo wins. Bo then overruns into the same train, and is billed 3893.50.
+Ann is cheaper, but holds a train for 7 minutes, which costs 143.50, so Bo wins. Her trial shows that she'd have won at 9,856.49. Bo then overruns into the same train, and is billed 3893.50.
 
 ## Before a division publishes
 - **Try the terms first.** They can't be corrected, and a poor choice of priorities starves the lower classes. `POST /trial` shows what any closures would do under them.
@@ -53,7 +54,7 @@ All but the first two rows need `Authorization: Bearer TOKEN`. A refusal has an 
 | `POST /tenders/:id/cancel` | division | Calls a tender off before closing |
 | `GET /tenders` | signed in | Lists the newest first. Takes `limit`, and the last page's `next` as `from` |
 | `GET /tenders/:id`, `/tenders/:id/terms` | signed in | Shows its `stage` (bidding, judging, ranked or canceled), or its terms |
-| `POST /tenders/:id/trial` | signed in | Runs the trains through any `closures`, and lists each one's passage. Saves nothing |
+| `POST /tenders/:id/trial` | signed in | Runs the trains through any `closures`, and lists each one's passage. With a `price`, adds its `total` and `rank`. Saves nothing |
 | `PUT`, `GET`, `DELETE /tenders/:id/bid` | contractor | Seals or replaces its `price` and `closures`, reads them, or withdraws |
 | `GET /tenders/:id/ranking` | signed in | Shows the winner and every total, once ranked |
 | `GET /tenders/:id/ranking/:rank` | signed in | Shows that bid's plan, delays and cancellations |
@@ -84,6 +85,17 @@ Trains of equal priority, whatever their classes, are served in the order that t
 
 A train never makes up time, and is charged for its lateness at its last station. If its waits would add up to more than its class's `longest_wait`, or else the tender's, it's canceled where it stands, and is charged the cancellation alone. Being held for a higher train counts like any other wait.
 
+## Trying a price
+Anyone who is signed in may give `POST /tenders/:id/trial` a `price` beside its `closures`. It takes the same values as a bid's, and anything else, even `null`, gets 400. `POST /trial` has no tender, and refuses a price. With a price, the reply has two more fields:
+
+- `total` is the price plus the disruption's charge.
+- `rank` is the place that such a bid would take among the tender's bids, where 1 wins. The lowest total is first, and then the least disruption. If both are equal, the trial goes behind the bid. The caller's own bid counts like any other, so everyone gets the same reply.
+
+`rank` is `null` when there's no place to give, and the trial still gets 200 and its `total`. That happens in two cases:
+
+- **The tender isn't ranked,** because it's open, being judged or canceled. A place would give away the sealed bids, so before closing a contractor can only compare its own totals.
+- **The closures wouldn't pass as a plan,** because they omit work, close a track with no job, leave the window or number more than 1,000.
+
 ## Bills
 A bill's `disruption` is what the reported closures cause, just as a trial of them shows. Each minute that a track is closed outside the plan is an overrun, and adds to the `fee`. If there's an overrun, the winner also pays `extra_disruption`, which is what `disruption` exceeds `planned_disruption` by. So it doesn't pay again for what it was ranked on, and a saving never reduces the fee. With no overrun the total is zero, whatever happened to the trains.
 
@@ -102,6 +114,13 @@ The search for a slot is proved to find the first minute at which a train fits o
 **Checking input.** It's proved that:
 - The check of a plan passes just those that do all the work, close only tracks of the line that have a job, and keep to the window, with no minute of a track booked twice. Each job then gets as many different minutes as it needs.
 - The check of terms passes just those whose line, charges, timetable and work fit together, and `POST /tenders` saves nothing until its terms have passed. Nor does `POST /trial` run any closures until then. It's only tested that a timetable with conflicts of its own is refused, and that every train whose stations and legs match is found a route.
+
+**Trying a price.** It's proved, of a trial that isn't refused, that:
+- Its `total` is its price plus the delays and cancellations that it lists. With no price, it has neither `total` nor `rank`.
+- With a price, it has a place just when its tender is ranked and its closures would pass as a plan.
+- That place is behind each ranked bid with a lower total, or with the same total and no more disruption, and ahead of all the others.
+
+The compiler checks that a trial saves nothing. It's only tested which prices are accepted, that a price changes no refusal of the closures, and how the reply is written as JSON.
 
 **What's saved.** It's proved, for every route and the closing job, that:
 - Each tender has terms, and closes no later than their window opens. Its terms and closing time never change.
