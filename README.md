@@ -100,37 +100,42 @@ Anyone who is signed in may give `POST /tenders/:id/trial` a `price` beside its 
 A bill's `disruption` is what the reported closures cause, just as a trial of them shows. Each minute that a track is closed outside the plan is an overrun, and adds to the `fee`. If there's an overrun, the winner also pays `extra_disruption`, which is what `disruption` exceeds `planned_disruption` by. So it doesn't pay again for what it was ranked on, and a saving never reduces the fee. With no overrun the total is zero, whatever happened to the trains.
 
 ## What's proved, checked and tested
-The proofs trust the store and sign-in, and are about calls that return. So it's only tested that nothing panics, and that every tender does get ranked.
+The proofs trust the store and sign-in, and say what's true of work that finishes. It's only tested that no request breaks off with an internal error, that every tender does get ranked, and that replies are written correctly as JSON.
 
 **Running the trains.** It's proved that:
 - Opposing trains are never on one track at once, trains keep the published headway, and none is on a closed track.
-- A train that arrives has crossed each section of its route, on one of that section's tracks, and is as late as it left the last. A canceled one has run the legs up to the station that's named. The tracks have no other passages.
+- A train that arrives has crossed each section of its route, on one of that section's tracks, and its delay is how late it reached its last station. A canceled one has run as far as the station that's named. Nothing else is on the tracks.
 - No train is early, makes up time, waits longer than its class may or is on two tracks at once. No delay costs more than canceling that train.
-- No train waits for one of lower priority. In each minute that it waits, it would fit on none of the section's tracks even with every lower train's passages removed. It's canceled only if that lasts longer than it may wait.
+- No train waits for one of lower priority. It waits only while closures, or trains of its own priority or higher, block every track of the section. It's canceled only if that lasts longer than it may wait.
 - A disruption has one line for each late or canceled train, with its name, its minutes or station, and the charge at its class's rates. Its charge is the sum of those lines.
 
-The search for a slot is proved to find the first minute at which a train fits on any of the section's tracks, and giving it that slot moves no other train. The rest is only tested, against a minute-by-minute model: that trains of equal priority ask in the right order, and which track wins a tie. It's also only tested that taking the lower trains out of the timetable leaves the rest running just the same.
+It's also proved that when a train's turn comes, it gets the first minute at which it fits, and moves no other train. But it's only tested that trains of equal priority take their turns in the right order, and which track a train takes when several are free. Both affect the charge. It's also only tested that taking the lower trains out of the timetable leaves the rest running just the same.
 
 **Checking input.** It's proved that:
-- The check of a plan passes just those that do all the work, close only tracks of the line that have a job, and keep to the window, with no minute of a track booked twice. Each job then gets as many different minutes as it needs.
-- The check of terms passes just those whose line, charges, timetable and work fit together, and `POST /tenders` saves nothing until its terms have passed. Nor does `POST /trial` run any closures until then. It's only tested that a timetable with conflicts of its own is refused, and that every train whose stations and legs match is found a route.
+- A plan passes its check exactly when it gives each job its minutes, closes only tracks that have a job, keeps to the window, and books no minute of a track twice.
+- Terms are published or tried only if their line, charges, timetable and work fit together. It's only tested that all good terms are accepted, and that a timetable with conflicts of its own is refused.
 
 **Trying a price.** It's proved, of a trial that isn't refused, that:
 - Its `total` is its price plus the delays and cancellations that it lists. With no price, it has neither `total` nor `rank`.
 - With a price, it has a place just when its tender is ranked and its closures would pass as a plan.
 - That place is behind each ranked bid with a lower total, or with the same total and no more disruption, and ahead of all the others.
 
-The compiler checks that a trial saves nothing. It's only tested which prices are accepted, that a price changes no refusal of the closures, and how the reply is written as JSON.
+These take the trial's delays and cancellations as given. For any trial, priced or not, it's only tested that it shows what the closures you sent do to that timetable, and so that a bid would be charged the same. It's also only tested which prices are accepted, and that a price changes no refusal of the closures. The compiler checks that a trial saves nothing.
 
 **What's saved.** It's proved, for every route and the closing job, that:
 - Each tender has terms, and closes no later than their window opens. Its terms and closing time never change.
 - A bid can be changed only by its contractor, and only before closing. It passes the check of a plan when it's sealed, and has the time of its last change.
 - A bid is judged once, after closing, by running its own tender's timetable through its own plan.
-- A ranking has every bid once, at its sealed price and judged disruption. The lowest total is first, and ties go as NOTES.md says. It never changes.
-- Only the winner is billed. When a report is saved, each reported minute outside its plan is charged the fee once, and no other minute is. A bill lists what the reported closures do to the trains. With an overrun, the rest of its total is what that exceeds the disruption that the winner was ranked on, if anything. A bill is never less than its fee, and is zero with no overruns.
+- A ranking has every bid once, at its sealed price and judged disruption. The lowest total is first. Ties go to less disruption, then to the earlier bid, then by name. A ranking never changes.
+- Only the winner is billed, and its bill lists what the reported closures do to the trains.
+- A bill charges the fee once for each reported minute outside the plan, plus any disruption beyond what the winner was ranked on. With no overrun, it's zero.
 
-It's checked at every change that only the division approves, publishes, cancels or bills. It's only tested that a good request is accepted, that what's saved is what was sent, and that replies show what's saved.
+It's checked at every change, rather than proved, that only the division approves, publishes, cancels or bills. It's only tested that a good request is accepted, that what's saved is what was sent, and that replies show what's saved.
 
-**Secrets.** It's proved that no route can look inside a bid for anyone else before closing, or inside a bill for anyone but the winner and the division. Nor does any read's reply or refusal depend on whether there is one. That covers the reads that src/privacy.stet lists, which is all of today's that look at saved data, and trusts each handler to send what its reply function returns. That writes give nothing away is only tested, and how long a reply takes isn't covered. Nothing is secret from whoever can read the server's data folder.
+**Secrets.** It's proved that:
+- Before closing, a bid can be read only by its contractor. Only the winner and the division can read a bill.
+- Nobody else can tell from any read or trial that the bid or bill exists. This covers the routes that src/privacy.stet lists, which today is all that only read saved data. It trusts each route to send just the reply that was proved.
+
+It's only tested that requests that save something give nothing away, and how long a reply takes isn't covered. Nothing is secret from whoever can read the server's data folder.
 
 Also only tested: crashes and disk faults during bidding and closing, bids that race the closing, the largest tender, and that `POST /trial` is the division's alone and answers as a published tender would.
