@@ -24,3 +24,23 @@ Not tried: upgrading while a tender is `judging`, which NOTES.md says can rank i
 
 ### What's called proved
 README.md didn't say that it's only tested that a trial runs the closures that were sent. In a scratch copy, a trial that ignored half of them left all 94 claims proved. Rankings and bills do have such a claim. I found no other gap that README.md leaves out.
+
+## 2027-01-09, at de9fb23
+**No bug found.** This review looked where the one above didn't, again on the built server. It didn't recheck what README.md calls proved, as its issue says. The six points above are still open.
+
+### What I tried
+- **Upgrades** from the builds at 5bfbcac, 52e1950 and 0cd1cda, each killed with open, ranked, billed and canceled tenders. The replies that I compared were unchanged, sessions lasted, and open tenders were ranked by the new rules.
+- **Damaged bodies:** about 19,000 terms and 15,000 plans, with fields dropped, repeated or set to edge values. None got a 500. `POST /trial` always agreed with publishing, a priced trial had a place just when the bid was accepted, and a bill listed what the trial did. Terms read back as sent, except that an amount sent as `"0"` is taken as a number.
+- **Storage:** a data file that can't grow, a linked folder, a dangling link, and a file or folder replaced or deleted while in use. When the file couldn't grow, a bid got 507, and the last one accepted was ranked. Replacing or deleting the data brought 503s, though after a swap of the whole folder, one more bid got 200 and wasn't in the new folder.
+- **Load:** 200 bids on the largest tender were judged in 22 s. Bids on another tender took under 0.1 s meanwhile, and it closed on time. A stranger sending large trials on 700 connections didn't hold up a contractor's bids or trials.
+- **Callers:** a bid whose body arrives after closing, one idempotency key from two bidders, a repeat after withdrawing, 36 more account names, and paging through 503 tenders published across five kills. README.md's example gives the amounts that it says.
+
+### For the owner to decide
+These could hurt a user, though no rule is broken. The worst is first. The terms are example/terms.json unless I say otherwise.
+
+1. **Two tenders on one line can together block it, and neither ranking shows that.** One needs AB1 and the other AB2. Ann and Bo win one each, both with 420–540, and each is ranked on 143.50. Together they cancel both trains, for 6,000. If the division reports "all the closures that really happened" on Ann's tender, she's billed 7,056.50 for Bo's closure, though she kept to her plan. If it reports only hers, her bill is 0 and shows nothing of the cancellations. Should overlapping windows be refused, or warned of? README.md could at least say to report only the winner's closures.
+2. **A password can't be changed, so a leaked division account can't be shut out.** After a restart with a new `DIVISION_PASSWORD`, the new one got 401 and the old one still worked. A new `DIVISION_NAME` adds a second division, but the first still logged in and canceled tenders, even after `DELETE /contractors/division` gave 204. A contractor can't change or recover its password either.
+3. **Approval goes to whoever took the name first.** A stranger joined as "Smith & Sons", and the firm then got 409. The division approved that name, and the stranger bid 1.00 and won, though it was revoked before closing. Nor can the name be freed. README.md could tell the division to ask a firm for its account's name before approving it.
+4. **A window may run past the end of the timetable, where closures are free.** With the window widened to two days, AB1 for 1,860–1,980 (07:00–09:00 on the second) was ranked on no disruption, against 143.50 for those hours on the first. README.md says to list each day's runs, but nothing warns a division that forgets.
+5. **An upgrade during `judging` can pick the wrong winner,** as NOTES.md warns and README.md doesn't. Thirty bids had the same plan, at prices from 10,000 up. I stopped the build at 52e1950 cleanly during judging, and started this one. The bid of 10,700 won on a disruption of 512.50, and the bid of 10,000 came 24th on 5,512.50. That ranking is final. It takes an upgrade that changes how trains run.
+6. **No tender can be removed, and full memory stops a closing.** With `STET_MEMORY=400M`, about 48 of the largest tenders filled it. One with 40 bids then stayed unranked for as long as I waited, while `/healthz` said ok and the log gave the reason. A restart with more memory ranked all 40.
