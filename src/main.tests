@@ -540,6 +540,58 @@ test "a bill lists no train if none was held, and that saving doesn't reduce the
   })
 }
 
+const just_the_work = [closed("AB1", 420, 540), closed("AB2", 420, 430)]
+
+// Bo's price is 1,500 above Ann's, and he wins by a third closure, which cancels L1.
+fn tender_won_by_closing_more(division: TestClient) -> Text {
+  tender = publish_terms(division, samples.terms_where_closing_more_is_cheaper())
+  expect bid(contractor(division, "ann"), tender, 10_000, just_the_work).status() == 200
+  plan = just_the_work[..] + [closed("AB2", 491, 511)]
+  expect bid(contractor(division, "bo"), tender, 11_500, plan).status() == 200
+  close(division, tender)
+  tender
+}
+
+test "a winner pays for the disruption of leaving out the closure that it won by" {
+  with_server(() => {
+    division = log_in("division")
+    tender = tender_won_by_closing_more(division)
+    expect division.get("{tender}/ranking").body
+      == `{"winner":"bo","ranking":[`
+        + `{"rank":1,"contractor":"bo","price":11500.00,"disruption":1000.00,"total":12500.00},`
+        + `{"rank":2,"contractor":"ann","price":10000.00,"disruption":2600.00,"total":12600.00}]}`
+
+    bill = report(division, tender, just_the_work)
+    expect bill.json_at("overruns") == "[]" and bill.json_at("planned_disruption") == "1000.00"
+    expect bill.json_at("disruption")
+      == `{"delays":[{"train":"X2","minutes":26,"charge":2600.00}],`
+        + `"cancellations":[],"charge":2600.00}`
+    expect amounts(bill) == "0.00 + 1600.00 = 1600.00"
+  })
+}
+
+test "a winner pays nothing for its planned minutes, however they're listed, or for a saving" {
+  with_server(() => {
+    division = log_in("division")
+    tender = tender_won_by_closing_more(division)
+    thirds: List<List<Closure>> = [
+      [closed("AB2", 491, 511)],
+      [closed("AB2", 491, 500), closed("AB2", 500, 511)],
+    ]
+    for third in thirds {
+      bill = report(division, tender, just_the_work[..] + third)
+      expect bill.text_at("disruption.cancellations.0.train") == "L1"
+      expect amounts(bill) == "0.00 + 0.00 = 0.00"
+    }
+
+    expect amounts(report(division, tender, just_the_work[..] + [closed("AB2", 0, 1)]))
+      == "10.00 + 1600.00 = 1610.00"
+
+    early = report(division, tender, [closed("AB1", 420, 450)])
+    expect early.json_at("disruption") == no_disruption and amounts(early) == "0.00 + 0.00 = 0.00"
+  })
+}
+
 test "a report needs the division, a winner, and closures that could have happened" {
   with_server(() => {
     division = log_in("division")
