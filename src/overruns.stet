@@ -33,6 +33,15 @@ spec fn times_closed(closures: [Closure], track: Str, minute: Int) -> Int {
   closures.count(it => covers(it, track, minute))
 }
 
+// Whether each track was closed for just the planned minutes, however they're split into closures.
+spec fn keeps_to(plan: [Closure], actual: [Closure]) -> Bool {
+  every track: Text {
+    every minute: Int {
+      (times_closed(plan, track, minute) > 0) == (times_closed(actual, track, minute) > 0)
+    }
+  }
+}
+
 // Bills a winner whose `plan` was judged to cause `planned`, and who really closed `actual`.
 pub fn bill_for(terms: Terms, plan: [Closure], planned: Disruption, actual: [Closure]) -> Bill {
   // No minute is billed that the plan booked, or that wasn't reported.
@@ -58,23 +67,23 @@ pub fn bill_for(terms: Terms, plan: [Closure], planned: Disruption, actual: [Clo
 
   claim result.fee == terms.overrun_fee * result.overruns.sum(it => it.until - it.from)
   claim result.extra_disruption
-    == if result.overruns.is_empty() {
-      0
-    } else {
-      max(result.disruption.charge - planned.charge, 0)
-    }
+    == if keeps_to(plan, actual) { 0 } else { max(result.disruption.charge - planned.charge, 0) }
 
-  claim if not result.overruns.is_empty() {
+  claim if not keeps_to(plan, actual) {
     result.total() == result.fee + max(result.disruption.charge - planned.charge, 0)
   }
+
+  // A winner that strays from its plan answers for all that the trains suffer, in its ranking or
+  // on its bill.
+  claim keeps_to(plan, actual) or planned.charge + result.total() >= result.disruption.charge
 
   // A saving never reduces the fee, and nobody pays for more than the trains suffered.
   claim result.total() >= result.fee
   claim if planned.charge >= 0 { result.total() <= result.fee + result.disruption.charge }
 
-  // The division never pays for an overrun, and a winner with none pays nothing.
+  // The division never pays, and nor does a winner that closes just what it planned.
   claim result.total() >= 0
-  claim if result.overruns.is_empty() { result.total() == 0 }
+  claim if keeps_to(plan, actual) { result.total() == 0 }
 
   var overruns = List<Closure>()
   for at, closure in actual {

@@ -82,3 +82,30 @@ test "each minute outside the plan is charged once" (
 
   expect bill(plan, actual).fee == Money(10) * minutes
 }
+
+// Closes those tracks of Ash - Birch that are marked, for five minutes at a time from 480.
+fn marked(slots: [(Bool, Bool); 3]) -> List<Closure> {
+  var found = List<Closure>()
+  for at, (first, second) in slots {
+    if first { found.push(closed("AB1", 480 + 5 * at, 485 + 5 * at)) }
+    if second { found.push(closed("AB2", 480 + 5 * at, 485 + 5 * at)) }
+  }
+
+  found
+}
+
+// Ranking the plan on nothing stands for an earlier build, which ran its trains another way.
+test "only a winner that closes just its planned minutes is spared the extra disruption" (
+  booked: [(Bool, Bool); 3],
+  used: [(Bool, Bool); 3],
+) {
+  terms = samples.terms()
+  (plan, ranked_on) = (marked(booked), Disruption.caused_by(terms, []))
+  by_minute = marked(used).flat_map(it => {
+    List.filled_by(5, i => closed(it.track, it.from + i, it.from + i + 1))
+  })
+
+  expect bill_for(terms, marked(used), ranked_on, by_minute.reversed()).total() == 0
+  expect bill_for(terms, plan, ranked_on, by_minute).extra_disruption
+    == if booked == used { 0 } else { Disruption.caused_by(terms, by_minute).charge }
+}
