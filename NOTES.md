@@ -11,7 +11,7 @@
 5. Nobody else sees my bid before closing, not even the division, and nobody changes it afterward.
 6. The lowest price plus disruption wins, and no bid is left out of the ranking.
 7. Only the winner pays for overruns, once, and only if a track was closed outside its plan.
-8. A bill lists only the delays and cancellations that the reported closures cause, and is zero when there's no overrun.
+8. A bill lists only the delays and cancellations that the reported closures cause. A winner that closes just what it planned pays nothing. Any other pays for all disruption beyond what it was ranked on.
 9. No bid is accepted that closes a track with no work.
 10. A train leaves at the first minute at which it fits.
 11. No train is delayed or canceled by one of lower priority. With all the lower trains taken out of the timetable, it runs just the same.
@@ -40,6 +40,7 @@
 - A contractor whose approval is revoked can't seal another bid, but those that it has sealed stand unless it withdraws them.
 - The bids on a canceled tender are never opened.
 - Any closure outside the plan is an overrun, including an early start or another track.
+- A winner that closes just what it planned pays nothing even if an earlier build ranked it on less than its bill now lists.
 - A bid is judged once, even across an upgrade. If the new build runs trains differently, a tender that was `judging` is ranked on a mix of the two ways, so upgrade while none is at that stage, which lasts seconds.
 - A ranking never changes, and a saved bill stays until a new report replaces it, even if an earlier build worked them out by other rules. A bill's `planned_disruption` is always what the winner was ranked on, though a trial of its plan may now show another amount. A trial is placed among the amounts that the bids were ranked on.
 - A name can't have an @ after its first character, since the service can't confirm an email address.

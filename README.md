@@ -59,7 +59,7 @@ All but the first two rows need `Authorization: Bearer TOKEN`. A refusal has an 
 | `GET /tenders/:id/ranking` | signed in | Shows the winner and every total, once ranked |
 | `GET /tenders/:id/ranking/:rank` | signed in | Shows that bid's plan, delays and cancellations |
 | `PUT /tenders/:id/actual` | division | Reports all the `closures` that really happened, and replaces the bill |
-| `GET /tenders/:id/bill` | division, winner | Shows the overruns and what they cost |
+| `GET /tenders/:id/bill` | division, winner | Shows the overruns, the disruption and what they cost |
 
 ## Terms
 [example/terms.json](example/terms.json) has every required field. Times are whole minutes from `starts_at`, for up to 366 days, and money has two decimal places.
@@ -72,7 +72,7 @@ All but the first two rows need `Authorization: Bearer TOKEN`. A refusal has an 
 - `work`: how many `minutes` each track has to be closed, counting only closures of at least `shortest_closure`.
 - `window`: when a plan may close tracks. A plan has up to 1,000 closures.
 
-A plan may close only tracks that have a job. Otherwise it gets 422 with the code `no_work`, and `field` names the first such closure's track. It may close a track with a job for longer than the job needs. That can still change the order of trains, so a plan can lower its disruption with minutes that the winner then leaves open, at no charge.
+A plan may close only tracks that have a job. Otherwise it gets 422 with the code `no_work`, and `field` names the first such closure's track. It may close a track with a job for longer than the job needs. That can change the order of trains and lower the plan's disruption, but a winner that then leaves those minutes open pays the difference.
 
 A report or a trial has up to 2,000 closures, of any track of the line. They may lie up to 366 days outside the terms' times, so a track that was closed half an hour before `starts_at` is `"from": -30`.
 
@@ -97,7 +97,9 @@ Anyone who is signed in may give `POST /tenders/:id/trial` a `price` beside its 
 - **The closures wouldn't pass as a plan,** because they omit work, close a track with no job, leave the window or number more than 1,000.
 
 ## Bills
-A bill's `disruption` is what the reported closures cause, just as a trial of them shows. Each minute that a track is closed outside the plan is an overrun, and adds to the `fee`. If there's an overrun, the winner also pays `extra_disruption`, which is what `disruption` exceeds `planned_disruption` by. So it doesn't pay again for what it was ranked on, and a saving never reduces the fee. With no overrun the total is zero, whatever happened to the trains.
+A bill's `disruption` is what the reported closures cause, just as a trial of them shows. Each minute that a track is closed outside the plan is an overrun, and adds to the `fee`. Whenever the reported minutes differ from the plan, by an overrun or by minutes left open, the winner also pays `extra_disruption`, which is what `disruption` exceeds `planned_disruption` by. So it doesn't pay again for what it was ranked on, and a saving never reduces the fee. A winner that closes just the minutes it planned pays nothing, however the report splits them into closures.
+
+**Finishing early can occasionally cost,** since reopening a track can let a cheap train out ahead of a dear one. A trial shows this beforehand: try the closures that you now mean to make, and compare the charge with the one that you were ranked on.
 
 ## What's proved, checked and tested
 The proofs trust the store and sign-in, and say what's true of work that finishes. It's only tested that no request breaks off with an internal error, that every tender does get ranked, and that replies are written correctly as JSON.
@@ -128,7 +130,7 @@ These take the trial's delays and cancellations as given. For any trial, priced 
 - A bid is judged once, after closing, by running its own tender's timetable through its own plan.
 - A ranking has every bid once, at its sealed price and judged disruption. The lowest total is first. Ties go to less disruption, then to the earlier bid, then by name. A ranking never changes.
 - Only the winner is billed, and its bill lists what the reported closures do to the trains.
-- A bill charges the fee once for each reported minute outside the plan, plus any disruption beyond what the winner was ranked on. With no overrun, it's zero.
+- A bill is zero if the reported minutes are just the planned ones. Otherwise it charges the fee once for each reported minute outside the plan, plus all the disruption beyond what the winner was ranked on.
 
 It's checked at every change, rather than proved, that only the division approves, publishes, cancels or bills. It's only tested that a good request is accepted, that what's saved is what was sent, and that replies show what's saved.
 

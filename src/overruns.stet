@@ -1,4 +1,4 @@
-// What the winner owes for having tracks closed outside its plan.
+// What the winner owes for straying from its plan.
 import ./disruption { Disruption }
 import ./money { Money }
 import ./plans { Closure, overlap }
@@ -85,33 +85,58 @@ pub fn bill_for(terms: Terms, plan: [Closure], planned: Disruption, actual: [Clo
   claim result.total() >= 0
   claim if keeps_to(plan, actual) { result.total() == 0 }
 
-  var overruns = List<Closure>()
-  for at, closure in actual {
+  overruns = parts_outside(actual, plan)
+  disruption = Disruption.caused_by(terms, actual)
+
+  // Leaving a planned minute open isn't an overrun, but it can put the trains in a dearer order.
+  kept_to_plan = overruns.is_empty() and parts_outside(plan, actual).is_empty()
+  extra_disruption = if kept_to_plan { 0 } else { max(disruption.charge - planned.charge, 0) }
+
+  fee = terms.overrun_fee * overruns.sum(it => it.minutes())
+  Bill { overruns, fee, disruption, extra_disruption }
+}
+
+// The parts of `closures` in which none of `others` has the same track closed.
+fn parts_outside(closures: [Closure], others: [Closure]) -> List<Closure> {
+  claim every part in result {
+    is_unbooked(part, others) and any closure in closures { is_within(part, closure) }
+  }
+
+  claim every track: Text {
+    every minute: Int {
+      times_closed(result, track, minute)
+        == if times_closed(others, track, minute) > 0 {
+          0
+        } else {
+          times_closed(closures, track, minute)
+        }
+    }
+  }
+
+  claim result.is_empty() == every track: Text {
+    every minute: Int {
+      times_closed(closures, track, minute) == 0 or times_closed(others, track, minute) > 0
+    }
+  }
+
+  var parts = List<Closure>()
+  for at, closure in closures {
     invariant every track: Text {
       every minute: Int {
-        times_closed(overruns, track, minute)
-          == if times_closed(plan, track, minute) > 0 {
+        times_closed(parts, track, minute)
+          == if times_closed(others, track, minute) > 0 {
             0
           } else {
-            times_closed(actual[..at], track, minute)
+            times_closed(closures[..at], track, minute)
           }
       }
     }
 
-    overruns.append(unbooked_parts(closure, plan))
+    parts.append(unbooked_parts(closure, others))
   }
 
-  disruption = Disruption.caused_by(terms, actual)
-
-  // Closing less than was planned can happen to put trains in a dearer order, and isn't an overrun.
-  extra_disruption = if overruns.is_empty() {
-    0
-  } else {
-    max(disruption.charge - planned.charge, 0)
-  }
-
-  fee = terms.overrun_fee * overruns.sum(it => it.minutes())
-  Bill { overruns, fee, disruption, extra_disruption }
+  prove if parts.first() is some(part) { times_closed(parts, part.track, part.from) > 0 }
+  parts
 }
 
 fn unbooked_parts(closure: Closure, plan: [Closure]) -> List<Closure> {

@@ -5,7 +5,7 @@ fn bill(plan: [Closure], actual: [Closure], terms: Terms = samples.terms()) -> B
   bill_for(terms, plan, Disruption.caused_by(terms, plan), actual)
 }
 
-test "a winner who keeps within its plan pays nothing" {
+test "a winner who keeps within its plan, and disrupts no more, pays nothing" {
   plan = [closed("AB1", 420, 480), closed("AB1", 480, 540)]
   expect bill(plan, each(plan, [], [closed("AB1", 430, 530)])).total() == 0
 }
@@ -43,14 +43,14 @@ test "an overrun that happens to help the trains still costs its fee" {
   expect lucky.total() == 800
 }
 
-test "with no overrun nothing is owed, even if the trains suffer more than was planned" {
+test "with no overrun there is no fee, but what the trains suffer beyond the plan is owed" {
   // The plan would have canceled L2 at Cedar. It runs instead, and holds up the express.
   var terms = samples.terms()
   terms.timetable[1].legs = [Leg { departs: 400, arrives: 410 }, Leg { departs: 479, arrives: 500 }]
   plan = [closed("AB1", 420, 540), closed("BC1", 400, 440), closed("BC2", 400, 440)]
   unlucky = bill(plan, plan[..1], terms)
   expect Disruption.caused_by(terms, plan).charge == 1000 and unlucky.disruption.charge == 2200
-  expect unlucky.extra_disruption == 0 and unlucky.total() == 0
+  expect unlucky.extra_disruption == 1200 and unlucky.total() == 1200
 }
 
 type Small = Int where 0 <= it <= 12
@@ -108,4 +108,11 @@ test "only a winner that closes just its planned minutes is spared the extra dis
   expect bill_for(terms, marked(used), ranked_on, by_minute.reversed()).total() == 0
   expect bill_for(terms, plan, ranked_on, by_minute).extra_disruption
     == if booked == used { 0 } else { Disruption.caused_by(terms, by_minute).charge }
+}
+
+test "finishing a minute early can cost" {
+  // The plan cancels L1 and holds X2, for 4,000. L1 now runs, and X2 is canceled, for 5,615.
+  plan = [closed("AB1", 420, 540), closed("AB2", 470, 511)]
+  early = [closed("AB1", 420, 540), closed("AB2", 470, 510)]
+  expect bill(plan, early, samples.terms_where_closing_more_is_cheaper()).total() == 1615
 }
