@@ -1075,6 +1075,49 @@ test "terms that are tried are refused as in publishing, whatever is wrong with 
   })
 }
 
+test "a window runs no further than the day on which the last train leaves" {
+  with_server(() => {
+    division = log_in("division")
+    (overnight, next_day) =
+      ([Leg { departs: 1439, arrives: 1450 }], [Leg { departs: 1440, arrives: 1450 }])
+    for (terms, is_accepted) in [
+      (samples.terms_until(1440), true),
+      (samples.terms_until(1441), false),
+      (samples.terms_until(2880), false),
+      (samples.terms_until(1441, overnight), false),
+      (samples.terms_until(2880, next_day), true),
+      (samples.terms_until(2881, next_day), false),
+      (Terms { ..samples.terms_until(2881), timetable: [] }, true),
+    ] {
+      published = post_tender(division, json.encode(terms))
+      tried = try_terms(division, json.encode(terms), "[]")
+      if is_accepted {
+        expect published.status() == 201 and tried.status() == 200
+      } else {
+        expect published.status() == 422 and published.text_at("field") == "terms.window.until"
+        expect published.text_at("message").contains("list each day's runs")
+        expect tried.status() == 422 and tried.body == published.body
+      }
+    }
+  })
+}
+
+test "terms with another flaw are refused for that, and not for their window" {
+  with_server(() => {
+    division = log_in("division")
+    flawed_terms: List<(Terms, Text)> = [
+      (Terms { ..samples.terms(), work: [] }, "422 terms.work"),
+      (terms_with_two_expresses(1), "422 terms.timetable[0]"),
+    ]
+
+    for (flawed, expected) in flawed_terms {
+      terms = json.encode(Terms { ..flawed, window: samples.terms_until(2880).window })
+      expect refusal(post_tender(division, terms)) == expected
+      expect refusal(try_terms(division, terms, "[]")) == expected
+    }
+  })
+}
+
 fn priced_trial(client: TestClient, tender: Str, price: Money, closures: [Closure]) -> Reply {
   client.post(
     "{tender}/trial",

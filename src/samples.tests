@@ -1,7 +1,7 @@
 // The railway that most tests use: Ash - Birch - Cedar, with two tracks in each section.
 import json
 import ./plans { Closure, ClosureTime }
-import ./terms { Job, Leg, Name, Terms, Train, Window }
+import ./terms { Job, Leg, Minute, Name, Terms, Train, Window }
 
 pub const terms_json: Str = embed "../example/terms.json"
 
@@ -31,4 +31,15 @@ pub fn terms_where_closing_more_is_cheaper() -> Terms {
     ],
     window: Window { from: 420, until: 540 },
   }
+}
+
+// The sample with a window from minute 0, and with more locals from Ash to Birch.
+pub fn terms_until(until: Minute, more_locals: [Leg] = []) -> Terms {
+  var sample = Terms { ..terms(), window: Window { from: 0, until } }
+  for at, leg in more_locals {
+    local = Train { name: "M{at}", class: "local", from: "Ash", to: "Birch", legs: [leg] }
+    sample.timetable.push(local)
+  }
+
+  sample
 }
