@@ -47,3 +47,12 @@ spec fn Terms.has_sound_work(self) -> Bool {
       and @window.from + max(job.minutes, job.shortest_closure) <= @window.until
   }
 }
+
+// No plan can close a track on a day after the last on which a train sets out. This isn't part of
+// `are_sound`, since tenders that earlier builds published may lack it.
+pub spec fn Terms.has_trains_for_window(self) -> Bool {
+  last_day = (@window.until - 1) / 1440
+  @timetable.is_empty() or any train in @timetable {
+    train.legs.first() is some(leg) and leg.departs / 1440 >= last_day
+  }
+}

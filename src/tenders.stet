@@ -39,7 +39,7 @@ data NewTender is Json { title: Title, closes_at: Moment, terms: Terms }
 
 // Fails with the first reason why these terms can't be published.
 pub fn check_terms(terms: Terms) {
-  claim if succeeds { terms.are_sound() }
+  claim if succeeds { terms.are_sound() and terms.has_trains_for_window() }
 
   {
     terms.check()
@@ -51,7 +51,9 @@ pub fn check_terms(terms: Terms) {
 
 fn publish(division: Staff<Text>, request: Request, new: NewTender) -> Response {
   // The check comes before the change, so that no other writer waits for it.
-  claim before saved_state.Database.write(_, _, _, _) { new.terms.are_sound() }
+  claim before saved_state.Database.write(_, _, _, _) {
+    new.terms.are_sound() and new.terms.has_trains_for_window()
+  }
 
   request.compute(() => check_terms(new.terms))
   if new.closes_at > new.terms.starts_at + 1m * new.terms.window.from {

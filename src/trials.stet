@@ -96,7 +96,7 @@ fn try_terms(
   rest: Later<ClosuresPart>,
   draft: TermsPart,
 ) -> TrialResult {
-  claim before run_trial(terms, _) { terms.are_sound() }
+  claim before run_trial(terms, _) { terms.are_sound() and terms.has_trains_for_window() }
 
   request.compute(() => check_terms(draft.terms))
   closures = rest.read().closures
