@@ -31,6 +31,7 @@
 - The division alone says what really happened. It may correct its report at any time, and there is no appeal. A report isn't compared with today's date.
 - A timetable is refused unless every train runs on time with no track closed, under its own priorities, so that no contractor pays for its conflicts.
 - A tender has to close no later than its window opens. It has at least one job, and at most one for each track.
+- A window that's too long is a flaw in the terms, so it's reported before a bad `closes_at`, or a flaw in a trial's closures.
 - A plan is rejected when it's sent, so it can be mended before closing. The contractor's earlier bid stands.
 - Two closures of one track can't overlap, in a plan or a report. Two that touch count separately toward `shortest_closure`.
 - A plan gets `no_work` only if it has no other flaw. A bid that an earlier build sealed stands and is ranked, even if it closes a track with no job.

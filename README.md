@@ -35,6 +35,7 @@ Ann is cheaper, but holds a train for 7 minutes, which costs 143.50, so Bo wins.
 
 ## Before a division publishes
 - **Try the terms first.** They can't be corrected, and a poor choice of priorities starves the lower classes. `POST /trial` shows what any closures would do under them.
+- **List each day's runs.** A window that goes past the timetable's last day is refused, but other missing runs aren't noticed. Closures are free wherever the timetable has no trains, as on a day that was left out.
 - **Priorities can change which tracks trains take, and so can get a timetable refused.** On two tracks, an outbound local at 100–130 runs on time beside an outbound express at 105–115 and an inbound one at 118–128. If the expresses go first, they take a track each and hold it up.
 - **A rare workable timetable is refused.** A timetable doesn't name each train's track, and trains choose without looking ahead. On two tracks with a headway of 2, that happens to outbound trains at 20–30, 20–40 and 40–60, with an inbound one at 40–60.
 - **You can't reject a winner,** even if you've revoked that contractor or the only bid is absurdly high. Nor can you cancel a tender after closing.
@@ -71,6 +72,8 @@ All but the first two rows need `Authorization: Bearer TOKEN`. A refusal has an 
 - A class in `charges` may also have a `priority` from 0 to 9, which is 0 if it's left out, and its own `longest_wait` from 0 to 1,440, which replaces the tender's. The terms show each just where it was given.
 - `work`: how many `minutes` each track has to be closed, counting only closures of at least `shortest_closure`.
 - `window`: when a plan may close tracks. A plan has up to 1,000 closures.
+
+Counting days of 1,440 minutes from `starts_at`, a window may run only to the end of the day on which the last train leaves its first station. Otherwise the terms get 422 with the field `terms.window.until`, unless they have another flaw or no trains. Tenders that were published before this rule carry on unchanged.
 
 A plan may close only tracks that have a job. Otherwise it gets 422 with the code `no_work`, and `field` names the first such closure's track. It may close a track with a job for longer than the job needs. That can change the order of trains and lower the plan's disruption, but a winner that then leaves those minutes open pays the difference.
 
@@ -115,7 +118,7 @@ It's also proved that when a train's turn comes, it gets the first minute at whi
 
 **Checking input.** It's proved that:
 - A plan passes its check exactly when it gives each job its minutes, closes only tracks that have a job, keeps to the window, and books no minute of a track twice.
-- Terms are published or tried only if their line, charges, timetable and work fit together. It's only tested that all good terms are accepted, and that a timetable with conflicts of its own is refused.
+- Terms are published or tried only if their line, charges, timetable and work fit together, and, if they have trains, their window ends by the end of the day on which the last one leaves. It's only tested that all good terms are accepted, and that a timetable with conflicts of its own is refused.
 
 **Trying a price.** It's proved, of a trial that isn't refused, that:
 - Its `total` is its price plus the delays and cancellations that it lists. With no price, it has neither `total` nor `rank`.

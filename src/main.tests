@@ -12,14 +12,14 @@ import server/two_worlds
 import ./money { Money }
 import ./plans { Closure, ClosureTime, overlap }
 import ./samples { closed }
+import ./state { Tender }
 import ./terms { Job, Leg, Name, Priority, Terms, Train, Wait }
 
 with scenarios
 
-fn with_server(scene: fn()) {
-  settings = ["DIVISION_NAME=division", "DIVISION_PASSWORD=division password"]
-  scenarios.run(main, settings: settings, scene)
-}
+const first_settings = ["DIVISION_NAME=division", "DIVISION_PASSWORD=division password"]
+
+fn with_server(scene: fn()) { scenarios.run(main, settings: first_settings, scene) }
 
 fn sign_up(name: Str) -> TestClient {
   as_user(name).with_login(anonymous().post("/join", "name={name}&password={name}+password", :form))
@@ -608,10 +608,11 @@ test "a report needs the division, a winner, and closures that could have happen
   })
 }
 
-// Ann wins a tender with this plan. Its window is the whole of the 366 days.
+// Ann wins a tender with this plan. Its window is the whole of the 366 days, so the last has a
+// train.
 fn tender_won_with(division: TestClient, plan: [Closure]) -> Text {
-  body = tender_json().replace(`"until": 1440`, `"until": 527040`)
-  tender = "/tenders/{division.post("/tenders", body).text_at("id")}"
+  last_run = Leg { departs: 526_000, arrives: 526_010 }
+  tender = publish_terms(division, samples.terms_until(527_040, [last_run]))
   expect bid(contractor(division, "ann"), tender, 900, plan).status() == 200
   close(division, tender)
   tender
@@ -1115,6 +1116,44 @@ test "terms with another flaw are refused for that, and not for their window" {
       expect refusal(post_tender(division, terms)) == expected
       expect refusal(try_terms(division, terms, "[]")) == expected
     }
+  })
+}
+
+// Starts the server on the data of an earlier build, which published a window of two days.
+fn main_with_long_window() -> u8 {
+  publish_long_window() catch e { panic("the earlier build failed: {e}") }
+  main()
+}
+
+fn publish_long_window() {
+  with saved_state.Store = database.open() {
+    members.add_admin_from_env_with("DIVISION_NAME", "DIVISION_PASSWORD", database, (draft, _) => {
+      draft.state.tenders.insert("long", Tender { title: "Rails", closes_at: draft.tx.now + 1h })
+      draft.state.terms.insert("long", samples.terms_until(2880))
+    })
+  }
+}
+
+const on_the_second_day = [closed("AB1", 1860, 1980)]
+
+test "a tender that was published with a longer window is still bid on, ranked and billed" {
+  scenarios.run(main_with_long_window, settings: first_settings, () => {
+    (division, tender) = (log_in("division"), "/tenders/long")
+    expect bid(contractor(division, "ann"), tender, 900, on_the_second_day).status() == 200
+    close(division, tender)
+    expect ranked_names(division, tender) == "ann"
+    expect placing(priced_trial(division, tender, 800, on_the_second_day)) == "800.00 1"
+    expect report(division, tender, on_the_second_day).json_at("total") == "0.00"
+  })
+}
+
+test "a trial or a report may close a track after the timetable's last day" {
+  with_server(() => {
+    division = log_in("division")
+    tender = sample_won_with(division, at_night)
+    expect trial(division, tender, on_the_second_day).status() == 200
+    expect try_terms(division, samples.terms_json, json.encode(on_the_second_day)).status() == 200
+    expect report(division, tender, on_the_second_day).json_at("total") == "1200.00"
   })
 }
 

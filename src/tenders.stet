@@ -44,6 +44,7 @@ pub fn check_terms(terms: Terms) {
   {
     terms.check()
     disruption.check_runs_on_time(terms)
+    terms.check_window()
   } catch e {
     fail error.with_field(e, "terms.{error.field_of(e)}")
   }

@@ -5,6 +5,7 @@ import error
 import json { Json }
 import ./money { PerMinute, PerTrain }
 
+const day = 24 * 60
 pub const year = 366 * 24 * 60
 
 // Every time in a timetable or a plan counts minutes from the terms' `starts_at`, for up to a year.
@@ -224,5 +225,20 @@ fn Terms.check_work(self) {
     if max(job.minutes, job.shortest_closure) > @window.until - @window.from {
       fail flaw("work[{at}]", "doesn't fit in the window")
     }
+  }
+}
+
+// Closures after the timetable's last day would cost nothing, whatever trains really run then.
+pub fn Terms.check_window(self) {
+  claim succeeds == @has_trains_for_window()
+
+  last_day_begins = (@window.until - 1) / day * day
+  has_trains =
+    @timetable.any(train => train.legs.first() is some(leg) and leg.departs >= last_day_begins)
+  if not has_trains and not @timetable.is_empty() {
+    fail flaw(
+      "window.until",
+      "is after the day that the last train leaves, so list each day's runs",
+    )
   }
 }

@@ -10,7 +10,8 @@ const sections = 200
 const trains = 10_000
 const legs_per_train = 10
 const closures = 1_000
-const year = 366 * 24 * 60
+const day = 24 * 60
+const year = 366 * day
 
 data Section is Json { from: Text, to: Text, tracks: List<Text> }
 data Leg is Json { departs: Int, arrives: Int }
@@ -29,16 +30,18 @@ data Closure is Json { track: Text, from: Int, until: Int }
 // Every name is as long as it may be, and they differ only at the end.
 fn name(kind: Str, number: Int) -> Text { "{kind}{number}".pad_start(64, '-') }
 
+// The last sets out as the year's last day begins, so the window is the whole year. None may wait a
+// whole day, so closing the line for that window cancels them all.
 fn train(number: Int) -> Train {
   (a, b) = (name("station", 0), name("station", legs_per_train))
   (from, to) = if number % 2 == 0 { (a, b) } else { (b, a) }
-  starts = 10_000 + 50 * number
+  starts = year - day - 50 * (trains - 1 - number)
   legs = List.filled_by(legs_per_train, i => Leg {
     departs: starts + 3 * i,
     arrives: starts + 3 * i + 2,
   })
 
-  Train { name: name("train", number), class: "express", from, to, legs }
+  Train { name: name("train", number), class: "impatient", from, to, legs }
 }
 
 // These fill all eight tracks, with a train on each in every minute.
@@ -71,7 +74,7 @@ fn lowest_first(number: Int) -> Train {
   Train { ..rush_hour_train(number), class: "priority {number / 1000}", legs: train(number).legs }
 }
 
-// Each of the first `jobs` tracks has a minute's work.
+// Each of the first `jobs` tracks has a minute's work, and the window is as long as it may be.
 fn largest_tender(closes_at: Moment, jobs: Size, make_train: fn(Int) -> Train) -> Text {
   line = List.filled_by(sections, i => Section {
     from: name("station", i),
@@ -81,10 +84,12 @@ fn largest_tender(closes_at: Moment, jobs: Size, make_train: fn(Int) -> Train) -
 
   var charges = Map<Text, Rate>()
   charges["express"] = Rate {}
+  charges["impatient"] = Rate { longest_wait: day - 1 }
   for priority in 0..10 {
     charges["priority {priority}"] = Rate { priority, longest_wait: 1440 }
   }
 
+  last_day = make_train(trains - 1).legs[0].departs / day
   terms = json.object()
     .put("starts_at", closes_at)
     .put("line", line)
@@ -94,7 +99,7 @@ fn largest_tender(closes_at: Moment, jobs: Size, make_train: fn(Int) -> Train) -
     .put("charges", charges)
     .put("overrun_fee", 10_000)
     .put("work", List.filled_by(jobs, i => Job { track: name("track", i) }))
-    .object("window", json.object().put("from", 0).put("until", year))
+    .object("window", json.object().put("from", 0).put("until", (last_day + 1) * day))
   json.object()
     .put("title", "Everything")
     .put("closes_at", closes_at)
