@@ -1501,6 +1501,111 @@ fn expect_ranking(client: TestClient, tender: Str, offers: [Offer]) {
   }
 }
 
+fn try_login(name: Str, password: Str) -> Reply {
+  anonymous().post("/login", json.object().put("name", name).put("password", password).finish())
+}
+
+fn change_password(client: TestClient, was: Str, password: Str) -> Reply {
+  client.post(
+    "/password",
+    json.object().put("old_password", was).put("new_password", password).finish(),
+  )
+}
+
+// Returns 200 for a client whose session works, and otherwise 401.
+fn session_status(client: TestClient) -> Int { client.get("/tenders").status() }
+
+fn restart_as(division: Str) {
+  start(["DIVISION_NAME={division}", "DIVISION_PASSWORD={division} password"])
+}
+
+test "a new password ends the old one and its sessions, and keeps the account's approval and bids" {
+  with_server(() => {
+    division = log_in("division")
+    (ann, tender) = (contractor(division, "ann"), publish(division))
+    sealed = bid(ann, tender, 900, at_night)
+    sessions = [ann, log_in("ann")]
+    expect change_password(ann, "a wrong guess", "a new password").status() == 403
+    expect sessions.all(it => session_status(it) == 200)
+
+    changed = change_password(ann, "ann password", "a new password")
+    expect changed.status() == 200
+    renewed = as_user("ann").with_login(changed)
+    for _ in 0..2 {
+      expect sessions.all(it => session_status(it) == 401)
+      expect try_login("ann", "ann password").status() == 401
+      expect try_login("ann", "a new password").status() == 200
+      expect renewed.get("{tender}/bid").body == sealed.body
+      kill()
+      start([])
+    }
+
+    expect bid(renewed, tender, 800, at_night).status() == 200
+  })
+}
+
+test "the division can change its password, and its first settings don't bring the old one back" {
+  with_server(() => {
+    leaked = log_in("division")
+    changed = change_password(leaked, "division password", "a new password")
+    expect changed.status() == 200
+    restart_as("division")
+    expect session_status(leaked) == 401
+    expect try_login("division", "division password").status() == 401
+    expect as_user("division").with_login(changed).post("/tenders", tender_json()).status() == 201
+  })
+}
+
+test "a new password needs a session, and is checked as on joining" {
+  with_server(() => {
+    ann = sign_up("ann")
+    expect change_password(anonymous(), "ann password", "a new password").status() == 401
+    for weak in ["", "short", "password", "x".repeat(4097)] {
+      refused = change_password(ann, "ann password", weak)
+      joined =
+        anonymous().post("/join", json.object().put("name", "bo").put("password", weak).finish())
+      expect refused.status() == 400 and refused.text_at("error") == joined.text_at("error")
+    }
+
+    expect ann.post("/password", `{"new_password":"a new password"}`).status() == 400
+    expect session_status(ann) == 200 and try_login("ann", "ann password").status() == 200
+  })
+}
+
+test "a new division's name shuts out the old division for good, and no other name does" {
+  with_server(() => {
+    division = log_in("division")
+    (billed, ann, _) = readme_tender(division)
+    bill = report(division, billed, in_the_peak)
+    open = publish_closing_in(division, 24h)
+    sealed = bid(ann, open, 900, at_night)
+
+    restart_as("ann")
+    expect log_in("ann").post("/tenders", tender_json()).status() == 403
+    expect division.get("/contractors").status() == 200
+
+    restart_as("works")
+    works = log_in("works")
+    for _ in 0..2 {
+      expect session_status(division) == 401
+      expect try_login("division", "division password").status() == 403
+      expect works.get("{billed}/bill").body == bill.body
+      expect ann.get("{open}/bid").body == sealed.body
+      restart_as("division")
+    }
+
+    expect works.post("{open}/cancel", "").status() == 204
+  })
+}
+
+test "a division's account can't be revoked" {
+  with_server(() => {
+    restart_as("works")
+    refused = log_in("works").delete("/contractors/{each("works", "division")}")
+    expect refused.status() == 409 and refused.text_at("error") == "is_division"
+  })
+}
+
 fn terms_with_every_field() -> Text {
   samples.terms_json.replace(`"per_minute"`, `"priority": 1, "longest_wait": 40, "per_minute"`)
 }
