@@ -1,6 +1,8 @@
 # Notes
 
 ## Open questions
+- Should an account be stopped from choosing one of its earlier passwords again? Rule 16 says that a replaced one never works again, but a new one is to be "checked as on joining", which knows no history. So whoever has the current password may choose an old one. Its sessions stay ended.
+- Should a new `DIVISION_NAME` shut the old division out even if `DIVISION_PASSWORD` is missing or too weak? That would leave no division at all, so such a start logs a warning and changes no account. The name can be tried again.
 - Did the owner want a trial's `rank` while bidding is open? That's when contractors would like to know what it takes to win, but a few dozen trials at different prices would give away every sealed total to the cent, against rule 5. So `rank` is `null` until the tender is ranked, and only `total` helps a contractor to choose its bid. Changing that means giving up sealed bids.
 
 ## Rules that must always hold
@@ -19,6 +21,7 @@
 13. A trial's `total` is its price plus the delays and cancellations that it lists.
 14. Closures that wouldn't pass as a plan are never given a place.
 15. A trial saves nothing, and changes no bid or ranking.
+16. A replaced password, a shut-out account and their sessions never work again.
 
 ## Other rules
 - Each tender sets a longest wait, and a class may have its own instead. Charges are refused if a class's cancellation costs less than its wait, since blocking the line could then beat keeping trains moving.
@@ -46,3 +49,5 @@
 - A ranking never changes, and a saved bill stays until a new report replaces it, even if an earlier build worked them out by other rules. A bill's `planned_disruption` is always what the winner was ranked on, though a trial of its plan may now show another amount. A trial is placed among the amounts that the bids were ranked on.
 - A name can't have an @ after its first character, since the service can't confirm an email address.
 - Accounts can't be deleted, since their bids are part of the record.
+- A shut-out division keeps its name, so nobody can join under it.
+- If an earlier build left several division accounts, they all work until a start with a new name shuts them all out.

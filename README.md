@@ -9,7 +9,7 @@ A maintenance division publishes a tender, and approved contractors seal a price
     stet build
     DIVISION_NAME=division DIVISION_PASSWORD='a long password' tmp/main
 
-Those two settings create the division's account. `HOST`, `PORT` and `DATA` default to 127.0.0.1, 8080 and data/. In another shell:
+Those two settings create the division's account, if no account has had that name. `HOST`, `PORT` and `DATA` default to 127.0.0.1, 8080 and data/. In another shell:
 
     api=127.0.0.1:8080
     field() { sed "s/.*\"$1\":\"\([^\"]*\)\".*/\1/"; }
@@ -41,6 +41,14 @@ Ann is cheaper, but holds a train for 7 minutes, which costs 143.50, so Bo wins.
 - **You can't reject a winner,** even if you've revoked that contractor or the only bid is absurdly high. Nor can you cancel a tender after closing.
 - **Sealed bids need a neutral host.** They're sealed against callers only. Whoever runs the server can read them in the data folder, and the log shows which account bid and when.
 
+## If a password leaks
+- **Change it** with `POST /password`. That ends all of the account's sessions, and keeps its role, approval and bids. A contractor should then check its open bids.
+- **If the division can't,** because the thief changed it first, restart with a `DIVISION_NAME` that no account has had, and a new `DIVISION_PASSWORD`. That shuts out every earlier division account for good: its tokens get 401, and its login gets 403 `shut_out`. The new account takes over all tenders and bills, and contractors are untouched.
+- **A new `DIVISION_PASSWORD` alone does nothing.** Nor does a name that any account has had, even a contractor's, or a new name with a password that joining would refuse. The server still starts, so check that the new login can read `GET /contractors`.
+- **Look over what the thief could have changed:** the approvals, the tenders that were published or canceled, and the reports.
+
+A contractor that's locked out can't get its account back. The division can revoke it and approve a new one, but its sealed bids stand.
+
 ## Routes
 All but the first two rows need `Authorization: Bearer TOKEN`. A refusal has an `error` code, a `message`, and often the `field` at fault.
 
@@ -49,7 +57,8 @@ All but the first two rows need `Authorization: Bearer TOKEN`. A refusal has an 
 | `POST /join`, `POST /login` | anyone | Takes `name` and `password`, and returns a `token` |
 | `GET /healthz` | anyone | Says that the server is up |
 | `POST /logout` | signed in | Ends the session |
-| `GET /contractors`; `PUT`, `DELETE /contractors/:name` | division | Lists, approves and revokes those who may bid |
+| `POST /password` | signed in | Takes `old_password` and `new_password`, ends all the account's sessions, and returns a new `token`. A wrong old password gets 403, and the new one is checked as on joining |
+| `GET /contractors`; `PUT`, `DELETE /contractors/:name` | division | Lists, approves and revokes those who may bid. A division's account gets 409 `is_division` |
 | `POST /trial` | division | Takes `terms` and `closures`, and replies as a trial would on a tender with those terms. Saves nothing |
 | `POST /tenders` | division | Publishes a `title`, `closes_at` and `terms` |
 | `POST /tenders/:id/cancel` | division | Calls a tender off before closing |
@@ -143,4 +152,4 @@ It's checked at every change, rather than proved, that only the division approve
 
 It's only tested that requests that save something give nothing away, and how long a reply takes isn't covered. Nothing is secret from whoever can read the server's data folder.
 
-Also only tested: crashes and disk faults during bidding and closing, bids that race the closing, the largest tender, and that `POST /trial` is the division's alone and answers as a published tender would.
+Also only tested: that a replaced password, a shut-out account and their sessions never work again, crashes and disk faults during bidding and closing, bids that race the closing, the largest tender, and that `POST /trial` is the division's alone and answers as a published tender would.

@@ -1,9 +1,10 @@
-// Signing up and logging in. An account can't be deleted, since its bids are part of the record.
+// Who can get in. An account can't be deleted, since its bids are part of the record.
 import error
+import server/account
 import server/http { Anyone, NoLimit, Request, Response, SignedIn }
 import server/members
 import server/verbs { Verbs }
-import ./state { database }
+import ./state { database, division_role }
 
 pub fn add_routes(edit router: http.Router<Text>) {
   router.write("POST /logout", log_out)
@@ -12,6 +13,7 @@ pub fn add_routes(edit router: http.Router<Text>) {
   router.with(members.slow, group => {
     group.write("POST /join", join)
     group.write("POST /login", log_in)
+    group.write("POST /password", change_password)
   })
 }
 
@@ -36,4 +38,31 @@ fn log_in(_: Anyone<NoLimit>, request: Request) -> Response {
 
 fn log_out(caller: SignedIn<Text>, request: Request) -> Response {
   members.log_out(request, caller, database)
+}
+
+// This ends all of the account's sessions, and the reply has a new one.
+fn change_password(caller: SignedIn<Text>, request: Request) -> Response {
+  old_password = account.password_in(request, "old_password")
+  new_password = account.password_in(request, "new_password")
+  members.new_password(request, caller, old_password, new_password, database, (_, member) => {
+    member.to_response()
+  })
+}
+
+// If no account has had DIVISION_NAME, adds it and shuts out the earlier divisions, in one change.
+pub fn set_up_division() {
+  members.add_admin_from_env_with(
+    "DIVISION_NAME",
+    "DIVISION_PASSWORD",
+    database,
+    role: division_role,
+    (draft, added) => {
+      for member in draft.tx.members.list().items {
+        if member.role >= division_role and member.id != added.id {
+          // Whoever starts the server decides this, and no division outranks another.
+          members.disable(edit draft.tx, member.id, members.allowed_by_app(), database)
+        }
+      }
+    },
+  )
 }

@@ -2,6 +2,8 @@
 import error
 import json { Json }
 import server/http { Request, Response, Staff }
+import server/members { Member }
+import server/saved_state { Tx }
 import server/verbs { Verbs }
 import ./state { Contractor, database, division_role, State }
 
@@ -23,11 +25,7 @@ pub fn list_reply(state: State) -> Approved {
 
 fn approve(division: Staff<Text>, request: Request, name: Str) -> Response {
   database.write(request, division, (state, tx) => {
-    member = error.found(tx.members.by_name(name))
-    if member.role >= division_role {
-      fail error.conflict("the division can't bid for its own work", code: "is_division")
-    }
-
+    member = contractor_named(tx, name)
     state.contractors.put(member.id, Contractor { name: member.name })
     http.empty(204)
   })
@@ -35,7 +33,16 @@ fn approve(division: Staff<Text>, request: Request, name: Str) -> Response {
 
 fn revoke(division: Staff<Text>, request: Request, name: Str) -> Response {
   database.write(request, division, (state, tx) => {
-    state.contractors.remove(error.found(tx.members.by_name(name)).id)
+    state.contractors.remove(contractor_named(tx, name).id)
     http.empty(204)
   })
+}
+
+fn contractor_named(tx: Tx, name: Str) -> Member {
+  member = error.found(tx.members.by_name(name))
+  if member.role >= division_role {
+    fail error.conflict("the division can't bid for its own work", code: "is_division")
+  }
+
+  member
 }

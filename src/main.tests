@@ -256,6 +256,7 @@ test "before closing, not even the division can tell that Ann has bid" {
       _ = priced_trial(outsider, tender, 1000, at_night)
       _ = try_terms(outsider, samples.terms_json, json.encode(at_night))
       _ = report(outsider, tender, at_night)
+      _ = change_password(outsider, "a wrong guess", "a new password")
     }
   })
 }
@@ -686,6 +687,7 @@ test "a contractor who lost can't tell that the winner has been billed" {
     )
 
     _ = (ann.delete("{tender}/bid"), ann.post("{tender}/cancel", ""))
+    _ = change_password(ann, "a wrong guess", "a new password")
   })
 }
 
@@ -1596,6 +1598,26 @@ test "a new division's name shuts out the old division for good, and no other na
   })
 }
 
+test "choosing an earlier password again brings back none of its sessions" {
+  with_server(() => {
+    first = sign_up("ann")
+    second = as_user("ann").with_login(change_password(first, "ann password", "a new password"))
+    expect change_password(second, "a new password", "ann password").status() == 200
+    expect session_status(first) == 401 and session_status(second) == 401
+  })
+}
+
+test "a new division's name with a password that's refused changes no account" {
+  with_server(() => {
+    division = log_in("division")
+    start(["DIVISION_NAME=works", "DIVISION_PASSWORD={each("short", "")}"])
+    expect session_status(division) == 200
+
+    restart_as("works")
+    expect session_status(division) == 401 and log_in("works").get("/contractors").status() == 200
+  })
+}
+
 test "a division's account can't be revoked" {
   with_server(() => {
     restart_as("works")
@@ -1747,7 +1769,8 @@ fn publish_closing_in(division: TestClient, delay: Duration) -> Text {
 // next two tests find each route by themselves, including any that's added later.
 fn set_up_customer(name: Str) -> Customer {
   division = log_in("division")
-  (client, spare) = (contractor(division, name), log_in(name))
+  renewed = change_password(contractor(division, name), "{name} password", "{name} password")
+  (client, spare) = (as_user(name).with_login(renewed), log_in(name))
   (won, open) = (publish_closing_in(division, 5s), publish_closing_in(division, 24h))
   for tender in [won, open] { expect bid(client, tender, 900, at_night).status() == 200 }
   _ = trial(client, open, at_night)
