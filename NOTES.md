@@ -31,7 +31,7 @@
 - A trial with a bad `price` gets its 400 before any 422 for its closures, as a bid does.
 - Only contractors whom the division has approved may bid, since the best bid wins with no further step.
 - Once a tender is ranked, anyone with an account sees every price and plan, so that the ranking can be checked.
-- The division alone says what really happened. It may correct its report at any time, and there is no appeal. A report isn't compared with today's date.
+- The division alone says what the winner really closed. It may correct its report at any time, and there is no appeal. A report isn't compared with today's date.
 - A timetable is refused unless every train runs on time with no track closed, under its own priorities, so that no contractor pays for its conflicts.
 - A tender has to close no later than its window opens. It has at least one job, and at most one for each track.
 - A window that's too long is a flaw in the terms, so it's reported before a bad `closes_at`, or a flaw in a trial's closures.

@@ -36,6 +36,7 @@ Ann is cheaper, but holds a train for 7 minutes, which costs 143.50, so Bo wins.
 ## Before a division publishes
 - **Try the terms first.** They can't be corrected, and a poor choice of priorities starves the lower classes. `POST /trial` shows what any closures would do under them.
 - **List each day's runs.** A window that goes past the timetable's last day is refused, but other missing runs aren't noticed. Closures are free wherever the timetable has no trains, as on a day that was left out.
+- **Keep the windows on one line apart.** The service can't tell that two tenders share a line, so each is judged and billed alone. Two winners can together block the line, and neither ranking or bill will show it.
 - **Priorities can change which tracks trains take, and so can get a timetable refused.** On two tracks, an outbound local at 100–130 runs on time beside an outbound express at 105–115 and an inbound one at 118–128. If the expresses go first, they take a track each and hold it up.
 - **A rare workable timetable is refused.** A timetable doesn't name each train's track, and trains choose without looking ahead. On two tracks with a headway of 2, that happens to outbound trains at 20–30, 20–40 and 40–60, with an inbound one at 40–60.
 - **You can't reject a winner,** even if you've revoked that contractor or the only bid is absurdly high. Nor can you cancel a tender after closing.
@@ -68,7 +69,7 @@ All but the first two rows need `Authorization: Bearer TOKEN`. A refusal has an 
 | `PUT`, `GET`, `DELETE /tenders/:id/bid` | contractor | Seals or replaces its `price` and `closures`, reads them, or withdraws |
 | `GET /tenders/:id/ranking` | signed in | Shows the winner and every total, once ranked |
 | `GET /tenders/:id/ranking/:rank` | signed in | Shows that bid's plan, delays and cancellations |
-| `PUT /tenders/:id/actual` | division | Reports all the `closures` that really happened, and replaces the bill |
+| `PUT /tenders/:id/actual` | division | Reports all the `closures` that this tender's winner really made, and no others, and replaces the bill |
 | `GET /tenders/:id/bill` | division, winner | Shows the overruns, the disruption and what they cost |
 
 ## Terms
@@ -109,6 +110,8 @@ Anyone who is signed in may give `POST /tenders/:id/trial` a `price` beside its 
 - **The closures wouldn't pass as a plan,** because they omit work, close a track with no job, leave the window or number more than 1,000.
 
 ## Bills
+Each tender is billed alone, so its report lists only its own winner's closures. The winner is billed for any other that's listed, even one made for another tender.
+
 A bill's `disruption` is what the reported closures cause, just as a trial of them shows. Each minute that a track is closed outside the plan is an overrun, and adds to the `fee`. Whenever the reported minutes differ from the plan, by an overrun or by minutes left open, the winner also pays `extra_disruption`, which is what `disruption` exceeds `planned_disruption` by. So it doesn't pay again for what it was ranked on, and a saving never reduces the fee. A winner that closes just the minutes it planned pays nothing, however the report splits them into closures.
 
 **Finishing early can occasionally cost,** since reopening a track can let a cheap train out ahead of a dear one. A trial shows this beforehand: try the closures that you now mean to make, and compare the charge with the one that you were ranked on.

@@ -49,7 +49,8 @@ fn view(winner: Score, report: Report) -> BillView {
 
 data NewReport is Json { closures: ActualClosures }
 
-// A report has every closure so far, and replaces the last one, so that no overrun is billed twice.
+// A report has each of the winner's closures so far, and replaces the last one, so that no overrun
+// is billed twice.
 fn report_closures(division: Staff<Text>, request: Request, id: Str, new: NewReport) -> Response {
   database.write(request, division, (state, tx) => {
     winner = state.ranking(id).first() else fail error.conflict("nobody bid", code: "no_winner")

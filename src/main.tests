@@ -1400,6 +1400,31 @@ test "each tender's own terms decide its bids, trials, ranking and bill" {
   })
 }
 
+test "tenders on one line are each judged and billed alone, though together they block it" {
+  with_server(() => {
+    division = log_in("division")
+    lots = [("ann", "AB1"), ("bo", "AB2")].map(((name, track)) => {
+      var terms = samples.terms()
+      terms.work[0].track = Name(track)
+      (tender, plan) = (publish_terms(division, terms), [closed(Name(track), 420, 540)])
+      expect bid(contractor(division, name), tender, 900, plan).status() == 200
+      (name, tender, plan)
+    })
+
+    move_clock(1h)
+    for (name, tender, plan) in lots {
+      wait_for_ranking(division, tender)
+      expect ranked_names(division, tender) == name
+      expect division.get("{tender}/ranking").json_at("ranking.0.disruption") == "143.50"
+      expect report(division, tender, plan).json_at("total") == "0.00"
+    }
+
+    // Whatever is reported is taken for the winner's own doing.
+    both = [closed("AB1", 420, 540), closed("AB2", 420, 540)]
+    expect report(division, lots[0].1, both).json_at("total") == "7056.50"
+  })
+}
+
 test "a tender can be canceled until closing, and its bids are then never opened" {
   with_server(() => {
     division = log_in("division")

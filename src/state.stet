@@ -42,7 +42,7 @@ pub data Contractor { name: Text }
 
 pub data Bid { contractor: Text, price: Price, closures: Closures, sealed_at: Moment }
 
-// The closures that the division says really happened, and what the winner owes for them.
+// The closures that the division says the winner really made, and what it owes for them.
 pub data Report { closures: ActualClosures, reported_at: Moment, bill: Bill }
 
 pub type State {
