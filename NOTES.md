@@ -3,7 +3,6 @@
 ## Open questions
 - Should an account be stopped from choosing one of its earlier passwords again? Rule 16 says that a replaced one never works again, but a new one is to be "checked as on joining", which knows no history. So whoever has the current password may choose an old one. Its sessions stay ended.
 - Should a new `DIVISION_NAME` shut the old division out even if `DIVISION_PASSWORD` is missing or too weak? That would leave no division at all, so such a start logs a warning and changes no account. The name can be tried again.
-- Did the owner want a trial's `rank` while bidding is open? That's when contractors would like to know what it takes to win, but a few dozen trials at different prices would give away every sealed total to the cent, against rule 5. So `rank` is `null` until the tender is ranked, and only `total` helps a contractor to choose its bid. Changing that means giving up sealed bids.
 
 ## Rules that must always hold
 1. Opposing trains are never on the same track at once in an evaluation, whatever their priorities, and no train is on a closed track.
@@ -27,7 +26,7 @@
 - Each tender sets a longest wait, and a class may have its own instead. Charges are refused if a class's cancellation costs less than its wait, since blocking the line could then beat keeping trains moving.
 - A class's `priority` or `longest_wait` may be left out, but `null` gets 400, as it isn't a whole number.
 - `POST /trial` reports any flaw in the terms before any in the closures, even a 422 before a 400.
-- A trial's `rank` is `null` while its tender is `bidding` or `judging`, and for good if it's canceled, even if it has no bids or only the caller's.
+- Bids stay sealed, so a trial's `rank` is `null` while its tender is `bidding` or `judging`, and for good if it's canceled, even if it has no bids or only the caller's.
 - A trial with a bad `price` gets its 400 before any 422 for its closures, as a bid does.
 - Only contractors whom the division has approved may bid, since the best bid wins with no further step.
 - Once a tender is ranked, anyone with an account sees every price and plan, so that the ranking can be checked.
