@@ -5,14 +5,17 @@ import sim
 import tasks
 import server/access_test { Customer }
 import server/request_search
+import server/rules
 import server/scenarios {
   Reply, TestClient, anonymous, as_user, becomes_true, checkpoint, kill, move_clock, start, wait,
 }
 import server/two_worlds
+import ./disruption { Disruption }
 import ./money { Money }
 import ./plans { Closure, ClosureTime, overlap }
+import ./ranking { rank, Score }
 import ./samples { closed }
-import ./state { Tender }
+import ./state { Bid, Tender }
 import ./terms { Job, Leg, Name, Priority, Terms, Train, Wait }
 
 with scenarios
@@ -1525,6 +1528,96 @@ fn expect_ranking(client: TestClient, tender: Str, offers: [Offer]) {
       == json.encode([closed("AB1", offer.plan.from, offer.plan.until)])
     expect shown.json_at("total") == "{offer.price + offer.plan.disruption}"
   }
+}
+
+// The plan below holds L1 for 512.50. An earlier build also canceled X2 behind it, for 5,512.50.
+fn terms_with_overtaking() -> Terms {
+  sample = samples.terms()
+  Terms {
+    ..sample,
+    line: [sample.line[0]],
+    timetable: [
+      ("L1", "local", Leg { departs: 100, arrives: 130 }),
+      ("X2", "express", Leg { departs: 105, arrives: 115 }),
+    ].map(((name, class, leg)) => Train { name, class, from: "Ash", to: "Birch", legs: [leg] }),
+    work: [
+      Job { track: "AB1", minutes: 5, shortest_closure: 5 },
+      Job { track: "AB2", minutes: 240, shortest_closure: 60 },
+    ],
+  }
+}
+
+const overtaking_plan = [closed("AB1", 120, 125), closed("AB2", 0, 240)]
+
+// Starts the server on what that earlier build left, when it had taken each tender that's due
+// through STEPS steps: one to judge each bid, and one more to rank them.
+fn main_after_earlier_judging() -> u8 {
+  if Env.get("STEPS")?.to_int() is some(steps) {
+    judge_as_earlier_build(Size(steps)) catch e { panic("the earlier build failed: {e}") }
+  }
+
+  main()
+}
+
+fn judge_as_earlier_build(steps: Size) {
+  charged = Disruption.of(terms_with_overtaking(), [:arrived(25), :canceled("Ash")])
+  with saved_state.Store = database.open() {
+    for (id, tender) in database.state().tenders.all().to_list() {
+      if tender.stage is not :bidding or Clock.now() < tender.closes_at { continue }
+      keys = database.state().bids.all().under(id).keys()
+      database.change(rules.no_caller(), (state, _) => {
+        for key in keys.first_items(steps) { state.disruptions.insert(key, charged) }
+        state.tenders.put(id, Tender { ..tender, stage: :judging(min(steps, keys.size)) })
+      })
+
+      if steps <= keys.size { continue }
+      database.change(rules.no_caller(), (state, _) => {
+        scores = keys.map(((_, bidder)) => {
+          Bid { contractor, price, sealed_at, .. } =
+            access.opened_bid(state, id, bidder) else panic("the bids are open")
+          Score { bidder, contractor, price, disruption: charged.charge, sealed_at }
+        })
+
+        state.tenders.put(id, Tender { ..tender, stage: :ranked(rank(scores)) })
+      })
+    }
+  }
+}
+
+// Each firm bids the same plan, and 100 more than the one before it.
+fn tender_of_equal_plans(division: TestClient, firms: [TestClient]) -> Text {
+  tender = publish_terms(division, terms_with_overtaking())
+  for at, firm in firms {
+    expect bid(firm, tender, Money(10_000) + Money(100) * at, overtaking_plan).status() == 200
+  }
+
+  tender
+}
+
+fn upgrade_after(steps: Size) {
+  kill()
+  move_clock(1h)
+  start(["STEPS={steps}"])
+}
+
+fn expect_all_charged(client: TestClient, tender: Str, bids: Size, charge: Str) {
+  wait_for_ranking(client, tender)
+  expect ranked_names(client, tender) == List.filled_by(bids, at => "firm{at}").join(" ")
+  for at in 0..bids {
+    expect client.get("{tender}/ranking").json_at("ranking.{at}.disruption") == charge
+    expect client.get("{tender}/ranking/{at + 1}").json_at("disruption.charge") == charge
+  }
+}
+
+test "the lowest of twelve bids with one plan wins, though an earlier build judged some" {
+  scenarios.run(main_after_earlier_judging, settings: first_settings, () => {
+    division = log_in("division")
+    firms = List.filled_by(12, at => contractor(division, "firm{at}"))
+    tender = tender_of_equal_plans(division, firms)
+    upgrade_after(steps: 11)
+    expect_all_charged(division, tender, 12, "512.50")
+    expect division.get("{tender}/ranking/1").json_at("total") == "10512.50"
+  })
 }
 
 fn try_login(name: Str, password: Str) -> Reply {
