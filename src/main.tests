@@ -1549,21 +1549,22 @@ fn terms_with_overtaking() -> Terms {
 
 const overtaking_plan = [closed("AB1", 120, 125), closed("AB2", 0, 240)]
 
-// Starts the server on what that earlier build left, when it had taken each tender that's due
-// through STEPS steps: one to judge each bid, and one more to rank them.
-fn main_after_earlier_judging() -> u8 {
-  if Env.get("STEPS")?.to_int() is some(steps) {
-    judge_as_earlier_build(Size(steps)) catch e { panic("the earlier build failed: {e}") }
-  }
-
-  main()
+// That build is a second program here, whose name is the number of steps that it takes.
+fn with_earlier_build(scene: fn()) {
+  scenarios.run(main, settings: first_settings, other_programs: earlier_build, scene)
 }
 
+fn earlier_build(name: Str) -> u8 {
+  steps = name.to_int() else panic("its name is a number")
+  judge_as_earlier_build(Size(steps)) catch _ { return 1 }
+  0
+}
+
+// Takes each tender through this many steps: one to judge each bid, and one more to rank them.
 fn judge_as_earlier_build(steps: Size) {
   charged = Disruption.of(terms_with_overtaking(), [:arrived(25), :canceled("Ash")])
   with saved_state.Store = database.open() {
     for (id, tender) in database.state().tenders.all().to_list() {
-      if tender.stage is not :bidding or Clock.now() < tender.closes_at { continue }
       keys = database.state().bids.all().under(id).keys()
       database.change(rules.no_caller(), (state, _) => {
         for key in keys.first_items(steps) { state.disruptions.insert(key, charged) }
@@ -1594,10 +1595,11 @@ fn tender_of_equal_plans(division: TestClient, firms: [TestClient]) -> Text {
   tender
 }
 
-fn upgrade_after(steps: Size) {
+// Stops the server, and has the earlier build begin the closing.
+fn leave_to_earlier_build(steps: Size) {
   kill()
   move_clock(1h)
-  start(["STEPS={steps}"])
+  expect scenarios.run_command("", program: "{steps}").exit_code == 0
 }
 
 fn expect_all_charged(client: TestClient, tender: Str, bids: Size, charge: Str) {
@@ -1610,13 +1612,50 @@ fn expect_all_charged(client: TestClient, tender: Str, bids: Size, charge: Str) 
 }
 
 test "the lowest of twelve bids with one plan wins, though an earlier build judged some" {
-  scenarios.run(main_after_earlier_judging, settings: first_settings, () => {
+  with_earlier_build(() => {
     division = log_in("division")
     firms = List.filled_by(12, at => contractor(division, "firm{at}"))
     tender = tender_of_equal_plans(division, firms)
-    upgrade_after(steps: 11)
+    leave_to_earlier_build(steps: 11)
+    start([])
     expect_all_charged(division, tender, 12, "512.50")
     expect division.get("{tender}/ranking/1").json_at("total") == "10512.50"
+  })
+}
+
+type BidCount = Int where 0 <= it <= 3
+type StepCount = Int where 0 <= it <= 4
+
+test "wherever an upgrade finds each tender, its bids are all charged by the build that ranks it" (
+  bid_counts: [BidCount; 3],
+  steps: StepCount,
+) {
+  set_time_limit(2m)
+  with_earlier_build(() => {
+    division = log_in("division")
+    firms = List.filled_by(3, at => contractor(division, "firm{at}"))
+    lots = bid_counts.map(count => (tender_of_equal_plans(division, firms[..count]), count))
+    leave_to_earlier_build(steps)
+    start([])
+    for (tender, count) in lots {
+      expect_all_charged(division, tender, count, if steps > count { "5512.50" } else { "512.50" })
+    }
+  })
+}
+
+test "whatever fails after an upgrade, no bid keeps the earlier build's charge" {
+  set_time_limit(2m)
+  with_earlier_build(() => {
+    division = log_in("division")
+    firms = List.filled_by(3, at => contractor(division, "firm{at}"))
+    tender = tender_of_equal_plans(division, firms)
+    leave_to_earlier_build(steps: 2)
+    simulate(() => {
+      start([])
+      wait(5s)
+    })
+
+    expect_all_charged(division, tender, 3, "512.50")
   })
 }
 
