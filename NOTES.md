@@ -21,6 +21,7 @@
 14. Closures that wouldn't pass as a plan are never given a place.
 15. A trial saves nothing, and changes no bid or ranking.
 16. A replaced password, a shut-out account and their sessions never work again.
+17. One ranking charges equal plans the same. Every bid in it is judged as the build that finishes it runs trains.
 
 ## Other rules
 - Each tender sets a longest wait, and a class may have its own instead. Charges are refused if a class's cancellation costs less than its wait, since blocking the line could then beat keeping trains moving.
@@ -44,7 +45,7 @@
 - The bids on a canceled tender are never opened.
 - Any closure outside the plan is an overrun, including an early start or another track.
 - A winner that closes just what it planned pays nothing even if an earlier build ranked it on less than its bill now lists.
-- A bid is judged once, even across an upgrade. If the new build runs trains differently, a tender that was `judging` is ranked on a mix of the two ways, so upgrade while none is at that stage, which lasts seconds.
+- Every start of the server, upgraded or not, begins a tender's `judging` again from its first bid. So it's ranked only once the server stays up for the whole of that stage, which lasts seconds.
 - A ranking never changes, and a saved bill stays until a new report replaces it, even if an earlier build worked them out by other rules. A bill's `planned_disruption` is always what the winner was ranked on, though a trial of its plan may now show another amount. A trial is placed among the amounts that the bids were ranked on.
 - A name can't have an @ after its first character, since the service can't confirm an email address.
 - Accounts can't be deleted, since their bids are part of the record.

@@ -142,7 +142,7 @@ These take the trial's delays and cancellations as given. For any trial, priced 
 **What's saved.** It's proved, for every route and the closing job, that:
 - Each tender has terms, and closes no later than their window opens. Its terms and closing time never change.
 - A bid can be changed only by its contractor, and only before closing. It passes the check of a plan when it's sealed, and has the time of its last change.
-- A bid is judged once, after closing, by running its own tender's timetable through its own plan.
+- A bid is judged only after closing, by running its own tender's timetable through its own plan, and never again once it's ranked.
 - A ranking has every bid once, at its sealed price and judged disruption. The lowest total is first. Ties go to less disruption, then to the earlier bid, then by name. A ranking never changes.
 - Only the winner is billed, and its bill lists what the reported closures do to the trains.
 - A bill is zero if the reported minutes are just the planned ones. Otherwise it charges the fee once for each reported minute outside the plan, plus all the disruption beyond what the winner was ranked on.

@@ -1,20 +1,48 @@
 // What happens when a tender closes: each bid is opened and judged, and then they're ranked.
 import server/http
 import server/jobs
+import server/rules
 import server/saved_state { Tx }
 import ./access
 import ./disruption { Disruption }
 import ./ranking { rank, Score }
 import ./state { Bid, database, State }
 
-pub fn add_job(edit router: http.Router<Text>) {
-  router.background(
-    () => jobs.when_due(database, state => state.tenders.times(it => it.closing), advance)
-  )
+pub fn add_job(edit router: http.Router<Text>) { router.background(close_tenders) }
+
+fn close_tenders() {
+  // Whatever was judged before this start may be the work of a build that ran trains differently.
+  for id in being_judged(database.state()) {
+    database.change(rules.no_caller(), (state, _) => restart_judging(edit state, id))
+  }
+
+  jobs.when_due(database, state => state.tenders.times(it => it.closing), advance)
+}
+
+fn being_judged(state: State) -> List<Text> {
+  state.tenders.all().keys().filter(id => state.tenders.get(id)?.stage is some(:judging(_)))
+}
+
+fn restart_judging(edit state: State, id: Str) {
+  claim every bidder: Text { state.disruptions.row((id, bidder)) is none }
+
+  var tender = state.tenders.get(id) else panic("a tender is never removed")
+  if tender.stage is not :judging(_) { panic("only this job ends a tender's judging") }
+  for (_, bidder) in state.disruptions.all().under(id).keys() {
+    invariant every key: (Text, Text) {
+      identical(state.disruptions.row(key), (old state).disruptions.row(key))
+        or (key.0 == id and state.disruptions.row(key) is none)
+    }
+
+    state.disruptions.remove((id, bidder))
+  }
+
+  tender.stage = :judging(0)
+  state.tenders.put(id, tender)
 }
 
 // Takes a tender one step on. Each bid is judged in a change of its own, so that other writers
-// wait for only one run of the timetable, and a restart carries on where it left off.
+// wait for only one run of the timetable.
 fn advance(edit state: State, edit tx: Tx, id: Str) {
   var tender = state.tenders.get(id) else panic("a tender that's due is there")
   match tender.stage {

@@ -109,8 +109,8 @@ pub State is saved_state.Stored {
     proved require in_order
 
     final = tx.keeps_rule(
-      "a bid is judged once",
-      after.disruptions.all_old_rows(before.disruptions, _ => false),
+      "a bid is judged once, unless its tender's judging starts over",
+      judgments_stand(before, after),
     )
     proved require final
 
@@ -188,6 +188,12 @@ fn stages_are_in_order(before: State, after: State, tx: Tx) -> Bool {
       (:judging(_), :judging(_) | :ranked(_)) => true
       (old_stage, new_stage) => old_stage == new_stage
     }
+  })
+}
+
+fn judgments_stand(before: State, after: State) -> Bool {
+  after.disruptions.all_changes(before.disruptions, ((id, _), was, judged) => {
+    was is none or (judged is none and after.tenders.get(id)?.stage is some(:judging(0)))
   })
 }
 

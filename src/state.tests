@@ -138,9 +138,18 @@ test "a tender closes once, on time" {
   expect broken_by_move(with_bid(), closes_at, :ranked([anns_score])).contains("on time")
 }
 
-test "a bid is judged once" {
+fn start_over(edit state: State) {
+  state.disruptions.clear()
+  move_to(edit state, :judging(0))
+}
+
+test "a bid is judged once, unless its tender's judging starts over before it's ranked" {
   expect broken_rule(judged(), "", closes_at, state => state.disruptions.clear())
     .contains("judged once")
+  expect broken_rule(ranked(), "", closes_at, state => state.disruptions.clear())
+    .contains("judged once")
+  expect broken_rule(judged(), "", closes_at, start_over) == ""
+  expect broken_rule(ranked(), "", closes_at, start_over).contains("on time")
 }
 
 test "a ranking has every bid, as it was judged" {
