@@ -33,6 +33,8 @@ Those two settings create the division's account, if no account has had that nam
 
 Ann is cheaper, but holds a train for 7 minutes, which costs 143.50, so Bo wins. Her trial shows that she'd have won at 9,856.49. Bo then overruns into the same train, and is billed 3893.50.
 
+You can upgrade at any time. Each start judges the bids of a tender that's `judging` again from the first, so that one build charges them all. Rankings already made never change.
+
 ## Before a division publishes
 - **Try the terms first.** They can't be corrected, and a poor choice of priorities starves the lower classes. `POST /trial` shows what any closures would do under them.
 - **List each day's runs.** A window that goes past the timetable's last day is refused, but other missing runs aren't noticed. Closures are free wherever the timetable has no trains, as on a day that was left out.
@@ -143,6 +145,7 @@ These take the trial's delays and cancellations as given. For any trial, priced 
 - Each tender has terms, and closes no later than their window opens. Its terms and closing time never change.
 - A bid can be changed only by its contractor, and only before closing. It passes the check of a plan when it's sealed, and has the time of its last change.
 - A bid is judged only after closing, by running its own tender's timetable through its own plan, and never again once it's ranked.
+- Starting a tender's judging over leaves none of its earlier charges, and the job finds every tender that's `judging`. It's only tested that it starts them over before it ranks any, and so that one ranking charges equal plans the same across an upgrade.
 - A ranking has every bid once, at its sealed price and judged disruption. The lowest total is first. Ties go to less disruption, then to the earlier bid, then by name. A ranking never changes.
 - Only the winner is billed, and its bill lists what the reported closures do to the trains.
 - A bill is zero if the reported minutes are just the planned ones. Otherwise it charges the fee once for each reported minute outside the plan, plus all the disruption beyond what the winner was ranked on.

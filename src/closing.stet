@@ -20,6 +20,10 @@ fn close_tenders() {
 }
 
 fn being_judged(state: State) -> List<Text> {
+  claim every id: Text {
+    result.has(id) == (state.tenders.row(id)?.stage is some(:judging(_)))
+  }
+
   state.tenders.all().keys().filter(id => state.tenders.get(id)?.stage is some(:judging(_)))
 }
 
