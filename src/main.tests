@@ -1623,6 +1623,25 @@ test "the lowest of twelve bids with one plan wins, though an earlier build judg
   })
 }
 
+test "a winner that an earlier build ranked on too little pays nothing for just its plan" {
+  with_earlier_build(() => {
+    division = log_in("division")
+    var terms = terms_with_overtaking()
+    terms.charges["local"].per_minute = 300
+    terms.charges["local"].cancellation = 9000
+    tender = publish_terms(division, terms)
+    expect bid(contractor(division, "ann"), tender, 900, overtaking_plan).status() == 200
+    leave_to_earlier_build(steps: 2)
+    start([])
+
+    bill = report(division, tender, overtaking_plan)
+    expect bill.json_at("planned_disruption") == "5512.50"
+    expect bill.json_at("disruption.charge") == "7500.00" and bill.json_at("total") == "0.00"
+    expect amounts(report(division, tender, [overtaking_plan[0], closed("AB2", 0, 239)]))
+      == "0.00 + 1987.50 = 1987.50"
+  })
+}
+
 type BidCount = Int where 0 <= it <= 3
 type StepCount = Int where 0 <= it <= 4
 

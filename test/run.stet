@@ -298,6 +298,7 @@ fn main() {
   }
 
   for (actual, total) in [
+    (early_closures(0), "0.00"),
     (early_closures(2), "10000000.00"),
     (early_overruns(), "20000000.00"),
     (many_tracks_closed(until: year), "6270390000000.00"),
