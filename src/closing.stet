@@ -33,6 +33,7 @@ fn restart_judging(edit state: State, id: Str) {
   var tender = state.tenders.get(id) else panic("a tender is never removed")
   if tender.stage is not :judging(_) { panic("only this job ends a tender's judging") }
   for (_, bidder) in state.disruptions.all().under(id).keys() {
+    // No other tender's bids are touched.
     invariant every key: (Text, Text) {
       identical(state.disruptions.row(key), (old state).disruptions.row(key))
         or (key.0 == id and state.disruptions.row(key) is none)
