@@ -38,7 +38,7 @@ You can upgrade at any time. Each start judges the bids of a tender that's `judg
 ## Before a division publishes
 - **Try the terms first.** They can't be corrected, and a poor choice of priorities starves the lower classes. `POST /trial` shows what any closures would do under them.
 - **List each day's runs.** A window that goes past the timetable's last day is refused, but other missing runs aren't noticed. Closures are free wherever the timetable has no trains, as on a day that was left out.
-- **Keep the windows on one line apart.** The service can't tell that two tenders share a line, so each is judged and billed alone. Two winners can together block the line, and neither ranking or bill will show it.
+- **Keep the windows on one line apart.** The service can't tell that two tenders share a line, so each is judged and billed alone. Two winners can together block the line, and no ranking or bill will show it.
 - **Priorities can change which tracks trains take, and so can get a timetable refused.** On two tracks, an outbound local at 100–130 runs on time beside an outbound express at 105–115 and an inbound one at 118–128. If the expresses go first, they take a track each and hold it up.
 - **A rare workable timetable is refused.** A timetable doesn't name each train's track, and trains choose without looking ahead. On two tracks with a headway of 2, that happens to outbound trains at 20–30, 20–40 and 40–60, with an inbound one at 40–60.
 - **You can't reject a winner,** even if you've revoked that contractor or the only bid is absurdly high. Nor can you cancel a tender after closing.
