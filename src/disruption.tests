@@ -1,5 +1,4 @@
-import ./samples { closed }
-import ./terms { Leg, Train }
+import ./samples { ash_to_birch, birch_to_ash, closed }
 
 test "a plan that's out of the trains' way costs nothing" {
   expect json.encode(Disruption.caused_by(samples.terms(), [closed("AB1", 0, 120)]))
@@ -21,13 +20,12 @@ test "a timetable with conflicts of its own is refused" {
 }
 
 test "trains don't look ahead, so this timetable is refused though two tracks could carry it" {
-  var terms = samples.terms()
-  terms.timetable = [("a", 20, 30), ("b", 20, 40), ("c", 40, 60), ("back", 40, 60)].map(
-    ((name, departs, arrives)) => {
-      (from, to) = if name == "back" { ("Birch", "Ash") } else { ("Ash", "Birch") }
-      Train { name, class: "local", from, to, legs: [Leg { departs, arrives }] }
-    }
-  )
+  terms = samples.terms_on_one_section([
+    ash_to_birch("a", "local", 20, 30),
+    ash_to_birch("b", "local", 20, 40),
+    ash_to_birch("c", "local", 40, 60),
+    birch_to_ash("back", "local", 40, 60),
+  ])
 
   expect check_runs_on_time(terms) fails e and e.public_message().starts_with("timetable[3]:")
 }

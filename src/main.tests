@@ -14,9 +14,9 @@ import ./disruption { Disruption }
 import ./money { Money }
 import ./plans { Closure, ClosureTime, overlap }
 import ./ranking { rank, Score }
-import ./samples { closed }
+import ./samples { ash_to_birch, birch_to_ash, closed }
 import ./state { Bid, Tender }
-import ./terms { Job, Leg, Name, Priority, Terms, Train, Wait }
+import ./terms { Job, Name, Priority, Terms, Train, Wait, Window }
 
 with scenarios
 
@@ -33,44 +33,53 @@ fn log_in(name: Str) -> TestClient {
     .with_login(anonymous().post("/login", "name={name}&password={name}+password", :form))
 }
 
-fn tender_json(closes_at: Str = "2027-03-01T10:00:00Z") -> Text {
-  `{"title":"New rails","closes_at":"` + closes_at + `","terms":` + samples.terms_json + "}"
+const ten_o_clock = "2027-03-01T10:00:00Z"
+
+fn from_now(delay: Duration) -> Text { "{Moment.from_ms(checkpoint().at) + delay}" }
+
+fn post_tender<T: Json>(client: TestClient, terms: T, closes_at: Str = ten_o_clock) -> Reply {
+  client.post(
+    "/tenders",
+    json.object()
+      .put("title", "New rails")
+      .put("closes_at", closes_at)
+      .put("terms", terms)
+      .finish(),
+  )
 }
 
-// Returns the path of a new tender, which closes at 10:00.
-fn publish(division: TestClient) -> Text {
-  "/tenders/{division.post("/tenders", tender_json()).text_at("id")}"
-}
-
-fn post_tender(division: TestClient, terms_json: Str) -> Reply {
-  division.post("/tenders", tender_json().replace(samples.terms_json, terms_json))
-}
-
-fn publish_terms(division: TestClient, terms: Terms) -> Text {
-  "/tenders/{post_tender(division, json.encode(terms)).text_at("id")}"
+// Returns the path of a new tender.
+fn publish(
+  division: TestClient,
+  terms: Terms = samples.terms(),
+  closes_at: Str = ten_o_clock,
+) -> Text {
+  "/tenders/{post_tender(division, terms, closes_at).text_at("id")}"
 }
 
 test "only the division publishes a tender" {
   with_server(() => {
-    expect anonymous().post("/tenders", tender_json()).status() == 401
-    expect sign_up("ann").post("/tenders", tender_json()).status() == 403
-    expect log_in("division").post("/tenders", tender_json()).status() == 201
+    example = json.decode<json.RawJson>(samples.terms_json)
+    expect post_tender(anonymous(), example).status() == 401
+    expect post_tender(sign_up("ann"), example).status() == 403
+    expect post_tender(log_in("division"), example).status() == 201
   })
 }
 
 test "a flawed tender is refused, and the reply says where" {
   with_server(() => {
     division = log_in("division")
-    for (body, status, field) in [
-      (tender_json("2027-03-01T08:00:00Z"), 422, "closes_at"),
-      (tender_json("2035-06-04T00:00:01Z"), 422, "closes_at"),
-      (tender_json().replace("L2", "X1"), 422, "terms.timetable[1].name"),
-      (tender_json().replace(`, "AB2"`, ""), 422, "terms.timetable[1]"),
-      (tender_json().replace("490", "480"), 400, "terms.timetable[0].legs[0]"),
-      (tender_json().replace("20.50", "-1"), 400, "terms.charges.local.per_minute"),
+    for closes_at in ["2027-03-01T08:00:00Z", "2035-06-04T00:00:01Z"] {
+      expect refusal(post_tender(division, samples.terms(), closes_at)) == "422 closes_at"
+    }
+
+    for (path, value, expected) in [
+      ("timetable.1.name", `"X1"`, "422 terms.timetable[1].name"),
+      ("line.0.tracks", `["AB1"]`, "422 terms.timetable[1]"),
+      ("timetable.0.legs.0.arrives", "480", "400 terms.timetable[0].legs[0]"),
+      ("charges.local.per_minute", "-1", "400 terms.charges.local.per_minute"),
     ] {
-      reply = division.post("/tenders", body)
-      expect reply.status() == status and reply.text_at("field") == field
+      expect refusal(post_tender(division, samples.terms_where(path, value))) == expected
     }
 
     expect division.get("/tenders").int_at("tenders.size") == 0
@@ -80,13 +89,14 @@ test "a flawed tender is refused, and the reply says where" {
 test "a tender closes after it's published, and no later than its window opens" {
   with_server(() => {
     division = log_in("division")
+    terms = Terms { ..samples.terms(), window: Window { from: 600, until: 1440 } }
     for (closes_at, status) in [
       ("2027-03-01T09:00:00.000Z", 422),
       ("2027-03-01T09:01:00.000Z", 201),
       ("2035-06-04T10:00:00.000Z", 201),
       ("2035-06-04T10:00:00.001Z", 422),
     ] {
-      reply = division.post("/tenders", tender_json(closes_at).replace(`"from": 0`, `"from": 600`))
+      reply = post_tender(division, terms, closes_at)
       expect reply.status() == status
       if status == 201 {
         expect division.get("/tenders/{reply.text_at("id")}").text_at("closes_at") == closes_at
@@ -257,7 +267,7 @@ test "before closing, not even the division can tell that Ann has bid" {
     for outsider in [bo, division] {
       _ = trial(outsider, tender, at_night)
       _ = priced_trial(outsider, tender, 1000, at_night)
-      _ = try_terms(outsider, samples.terms_json, json.encode(at_night))
+      _ = try_terms(outsider, samples.terms(), json.encode(at_night))
       _ = report(outsider, tender, at_night)
       _ = change_password(outsider, "a wrong guess", "a new password")
     }
@@ -297,7 +307,7 @@ fn tender_with_bids(division: TestClient) -> (Text, List<TestClient>) {
   second_job = [closed("AB2", 600, 601)]
 
   (tender, clients) =
-    (publish_terms(division, terms), ["ann", "bo", "cy"].map(name => contractor(division, name)))
+    (publish(division, terms), ["ann", "bo", "cy"].map(name => contractor(division, name)))
   expect bid(clients[0], tender, 9900, in_the_peak[..] + second_job).status() == 200
   expect bid(clients[1], tender, 10_000, at_night[..] + second_job).status() == 200
   expect bid(clients[2], tender, 5000, [closed("AB1", 0, 511), closed("AB2", 0, 511)]).status()
@@ -547,7 +557,7 @@ const just_the_work = [closed("AB1", 420, 540), closed("AB2", 420, 430)]
 
 // Bo's price is 1,500 above Ann's, and he wins by a third closure, which cancels L1.
 fn tender_won_by_closing_more(division: TestClient) -> Text {
-  tender = publish_terms(division, samples.terms_where_closing_more_is_cheaper())
+  tender = publish(division, samples.terms_where_closing_more_is_cheaper())
   expect bid(contractor(division, "ann"), tender, 10_000, just_the_work).status() == 200
   plan = just_the_work[..] + [closed("AB2", 491, 511)]
   expect bid(contractor(division, "bo"), tender, 11_500, plan).status() == 200
@@ -611,11 +621,9 @@ test "a report needs the division, a winner, and closures that could have happen
   })
 }
 
-// Ann wins a tender with this plan. Its window is the whole of the 366 days, so the last has a
-// train.
+// Ann wins a tender with this plan. Its window is the whole of the 366 days.
 fn tender_won_with(division: TestClient, plan: [Closure]) -> Text {
-  last_run = Leg { departs: 526_000, arrives: 526_010 }
-  tender = publish_terms(division, samples.terms_until(527_040, [last_run]))
+  tender = publish(division, samples.terms_for_a_year())
   expect bid(contractor(division, "ann"), tender, 900, plan).status() == 200
   close(division, tender)
   tender
@@ -739,13 +747,6 @@ test "a bill lists just what a trial of the reported closures shows" (
   })
 }
 
-// With AB1 closed, L2 takes AB2 just before X1 is due, and X1 is canceled.
-fn terms_with_slow_local() -> Terms {
-  var terms = samples.terms()
-  terms.timetable[1].legs = [Leg { departs: 460, arrives: 473 }, Leg { departs: 479, arrives: 509 }]
-  terms
-}
-
 // The last two hold L2 back until X1 has gone.
 const with_needless_closures = [
   closed("AB1", 420, 540),
@@ -757,7 +758,7 @@ test "a dearer bid can't win by closing tracks that have no work" {
   with_server(() => {
     division = log_in("division")
     (ann, bo) = (contractor(division, "ann"), contractor(division, "bo"))
-    tender = publish_terms(division, terms_with_slow_local())
+    tender = publish(division, samples.terms_with_slow_local())
     expect bid(ann, tender, 10_000, in_the_peak).status() == 200
     sealed = bid(bo, tender, 14_000, in_the_peak)
 
@@ -780,7 +781,7 @@ test "a dearer bid can't win by closing tracks that have no work" {
 test "a trial may close tracks that have no work, and a bid of just those still omits the work" {
   with_server(() => {
     division = log_in("division")
-    (bo, tender) = (contractor(division, "bo"), publish_terms(division, terms_with_slow_local()))
+    (bo, tender) = (contractor(division, "bo"), publish(division, samples.terms_with_slow_local()))
     tried = trial(bo, tender, with_needless_closures)
     expect tried.status() == 200
     expect tried.json_at("disruption")
@@ -792,25 +793,17 @@ test "a trial may close tracks that have no work, and a bid of just those still 
 
 // Tries an express on the one open track from Ash to Birch. A local is due over it at 100-130, and
 // has to wait for its closure, which ends at 125.
-fn try_express(from: Name, to: Name, leg: Leg, closed_from: ClosureTime) -> Reply {
-  var terms = samples.terms()
-  terms.line = [terms.line[0]]
-  local = Leg { departs: 100, arrives: 130 }
-  terms.timetable = [
-    Train { name: "L1", class: "local", from: "Ash", to: "Birch", legs: [local] },
-    Train { name: "X2", class: "express", from, to, legs: [leg] },
-  ]
-
+fn try_express(express: Train, closed_from: ClosureTime) -> Reply {
   division = log_in("division")
   closures = [closed("AB2", 0, 240), closed("AB1", closed_from, 125)]
-  tried = trial(division, publish_terms(division, terms), closures)
+  tried = trial(division, publish(division, samples.terms_with_expresses([express])), closures)
   expect tried.json_at("disruption.delays") == `[{"train":"L1","minutes":25,"charge":512.50}]`
   tried
 }
 
 test "an express goes ahead of a train that's waiting for a closure to end" {
   with_server(() => {
-    tried = try_express("Ash", "Birch", Leg { departs: 105, arrives: 115 }, closed_from: 120)
+    tried = try_express(ash_to_birch("X2", "express", 105, 115), closed_from: 120)
     expect tried.json_at("disruption.charge") == "512.50"
     expect tried.json_at("tracks.AB1")
       == `[{"train":"X2","direction":"outbound","enters":105,"leaves":115},`
@@ -820,22 +813,17 @@ test "an express goes ahead of a train that's waiting for a closure to end" {
 
 test "an express goes ahead only if the waiting train stays a headway behind it" {
   with_server(() => {
-    clear = try_express("Birch", "Ash", Leg { departs: 113, arrives: 123 }, closed_from: 124)
+    clear = try_express(birch_to_ash("X2", "express", 113, 123), closed_from: 124)
     expect clear.json_at("disruption.charge") == "512.50"
 
-    opposing = try_express("Birch", "Ash", Leg { departs: 114, arrives: 124 }, closed_from: 124)
+    opposing = try_express(birch_to_ash("X2", "express", 114, 124), closed_from: 124)
     expect opposing.json_at("disruption.charge") == "5512.50"
     expect opposing.json_at("disruption.cancellations")
       == `[{"train":"X2","at":"Birch","charge":5000.00}]`
 
-    same_way = try_express("Ash", "Birch", Leg { departs: 114, arrives: 124 }, closed_from: 124)
+    same_way = try_express(ash_to_birch("X2", "express", 114, 124), closed_from: 124)
     expect same_way.json_at("disruption.charge") == "512.50"
   })
-}
-
-// The sample's JSON, in which the local class has one more field.
-fn terms_where_local_has(field: Str, value: Str) -> Text {
-  samples.terms_json.replace("20.50", "20.50, {json.quote(field)}: {value}")
 }
 
 // Returns a refusal's status and field.
@@ -846,7 +834,7 @@ test "a class may wait for longer than the tender's other trains" {
     division = log_in("division")
     var terms = samples.terms()
     terms.charges["local"].longest_wait = 48
-    tender = publish_terms(division, terms)
+    tender = publish(division, terms)
     expect trial(division, tender, [closed("AB1", 420, 525), closed("AB2", 420, 525)])
         .json_at("disruption")
       == `{"delays":[{"train":"L2","minutes":40,"charge":820.00}],`
@@ -857,15 +845,14 @@ test "a class may wait for longer than the tender's other trains" {
 test "a class's own wait sets the least that its cancellation may cost" {
   with_server(() => {
     division = log_in("division")
-    expect refusal(post_tender(division, terms_where_local_has("longest_wait", "49")))
+    expect refusal(post_tender(division, samples.terms_where("charges.local.longest_wait", "49")))
       == "422 terms.charges.local.cancellation"
 
     var terms = Terms { ..samples.terms(), longest_wait: 60 }
     terms.charges["express"].longest_wait = 50
-    expect refusal(post_tender(division, json.encode(terms)))
-      == "422 terms.charges.local.cancellation"
+    expect refusal(post_tender(division, terms)) == "422 terms.charges.local.cancellation"
     terms.charges["local"].longest_wait = 48
-    expect post_tender(division, json.encode(terms)).status() == 201
+    expect post_tender(division, terms).status() == 201
   })
 }
 
@@ -873,26 +860,21 @@ test "a class's wait is a whole number from 0 to 1,440, and is shown just where 
   with_server(() => {
     division = log_in("division")
     for value in ["1441", "-1", "1.5", `"5"`, "null"] {
-      expect refusal(post_tender(division, terms_where_local_has("longest_wait", value)))
-        == "400 terms.charges.local.longest_wait"
+      expect refusal(
+        post_tender(division, samples.terms_where("charges.local.longest_wait", value))
+      ) == "400 terms.charges.local.longest_wait"
     }
 
-    id = post_tender(division, terms_where_local_has("longest_wait", "0")).text_at("id")
+    id = post_tender(division, samples.terms_where("charges.local.longest_wait", "0")).text_at("id")
     expect division.get("/tenders/{id}/terms").json_at("charges")
       == `{"express":{"per_minute":100.00,"cancellation":5000.00},`
         + `"local":{"per_minute":20.50,"cancellation":1000.00,"longest_wait":0}}`
   })
 }
 
-fn slow_local_behind_express() -> Terms {
-  var terms = terms_with_slow_local()
-  terms.charges["express"].priority = 1
-  terms
-}
-
 // Ann bids less for the peak than Bo does for the night, and the tender is ranked.
 fn tender_of_peak_and_night(division: TestClient, terms: Terms) -> Text {
-  tender = publish_terms(division, terms)
+  tender = publish(division, terms)
   expect bid(contractor(division, "ann"), tender, 10_000, in_the_peak).status() == 200
   expect bid(contractor(division, "bo"), tender, 12_000, at_night).status() == 200
   close(division, tender)
@@ -905,7 +887,7 @@ const l2_held_for_x1 =
 test "a local that was ready first is held for an express, in a trial, the ranking and the bill" {
   with_server(() => {
     division = log_in("division")
-    tender = tender_of_peak_and_night(division, slow_local_behind_express())
+    tender = tender_of_peak_and_night(division, samples.terms_with_slow_local(express_priority: 1))
     expect trial(division, tender, in_the_peak).json_at("tracks.AB2")
       == `[{"train":"X1","direction":"outbound","enters":480,"leaves":490},`
         + `{"train":"L2","direction":"inbound","enters":492,"leaves":522}]`
@@ -925,7 +907,7 @@ test "a local that was ready first is held for an express, in a trial, the ranki
 
 test "classes of equal priority are first come, first served" {
   with_server(() => {
-    var terms = terms_with_slow_local()
+    var terms = samples.terms_with_slow_local()
     priorities: List<(Priority?, Priority?)> = [(none, none), (4, 4), (0, none)]
     (express, local) = priorities[each(0..3)]
     terms.charges["express"].priority = express
@@ -946,7 +928,7 @@ test "any class may be put first, and the terms show each priority that was give
     terms.charges["local"].priority = 1
     terms.charges["express"].priority = 0
     division = log_in("division")
-    tender = publish_terms(division, terms)
+    tender = publish(division, terms)
     kill()
     start([])
 
@@ -963,11 +945,11 @@ test "a priority is a whole number from 0 to 9" {
   with_server(() => {
     division = log_in("division")
     for value in ["10", "-1", "1.5", `"1"`, "null"] {
-      expect refusal(post_tender(division, terms_where_local_has("priority", value)))
+      expect refusal(post_tender(division, samples.terms_where("charges.local.priority", value)))
         == "400 terms.charges.local.priority"
     }
 
-    expect post_tender(division, terms_where_local_has("priority", "9")).status() == 201
+    expect post_tender(division, samples.terms_where("charges.local.priority", "9")).status() == 201
   })
 }
 
@@ -977,48 +959,36 @@ test "a train that's held for a higher one is canceled past its class's own wait
     canceled = `{"delays":[],"cancellations":[{"train":"L2","at":"Birch","charge":1000.00}],`
       + `"charge":1000.00}`
     for longest_wait in [13, 12, 0] {
-      var terms = slow_local_behind_express()
+      var terms = samples.terms_with_slow_local(express_priority: 1)
       terms.charges["local"].longest_wait = Wait(longest_wait)
-      expect trial(division, publish_terms(division, terms), in_the_peak).json_at("disruption")
+      expect trial(division, publish(division, terms), in_the_peak).json_at("disruption")
         == if longest_wait == 13 { l2_held_for_x1 } else { canceled }
     }
   })
 }
 
-// If the expresses choose first, they take a track each and leave none for the local.
-fn terms_with_two_expresses(priority: Priority?) -> Terms {
-  var terms = samples.terms()
-  terms.charges["express"].priority = priority
-  terms.timetable = [
-    ("L1", "local", "Ash", "Birch", Leg { departs: 100, arrives: 130 }),
-    ("X2", "express", "Ash", "Birch", Leg { departs: 105, arrives: 115 }),
-    ("X3", "express", "Birch", "Ash", Leg { departs: 118, arrives: 128 }),
-  ].map(((name, class, from, to, leg)) => Train { name, class, from, to, legs: [leg] })
-  terms
-}
-
 test "a timetable has to run on time under its own priorities" {
   with_server(() => {
     division = log_in("division")
-    expect post_tender(division, json.encode(terms_with_two_expresses(none))).status() == 201
-    expect refusal(post_tender(division, json.encode(terms_with_two_expresses(1))))
+    expect post_tender(division, samples.terms_with_two_expresses(none)).status() == 201
+    expect refusal(post_tender(division, samples.terms_with_two_expresses(1)))
       == "422 terms.timetable[0]"
   })
 }
 
-fn try_terms(client: TestClient, terms_json: Str, closures_json: Str) -> Reply {
-  client.post("/trial", `{"closures":` + closures_json + `,"terms":` + terms_json + "}")
+fn try_terms<T: Json>(client: TestClient, terms: T, closures_json: Str) -> Reply {
+  client.post("/trial", `{"closures":` + closures_json + `,"terms":` + json.encode(terms) + "}")
 }
 
 test "the division tries terms as if they were published, even for the past, and saves nothing" {
   with_server(() => {
     division = log_in("division")
-    terms = json.encode(slow_local_behind_express())
-    published = trial(division, publish_terms(division, slow_local_behind_express()), in_the_peak)
+    var terms = samples.terms_with_slow_local(express_priority: 1)
+    published = trial(division, publish(division, terms), in_the_peak)
     listed = division.get("/tenders")
 
-    tried =
-      try_terms(division, terms.replace("2035", each("2035", "2001")), json.encode(in_the_peak))
+    terms.starts_at = each(terms.starts_at, Moment.epoch())
+    tried = try_terms(division, terms, json.encode(in_the_peak))
     expect tried.status() == 200 and tried.body == published.body
     expect tried.json_at("disruption") == l2_held_for_x1
     expect division.get("/tenders").body == listed.body
@@ -1027,7 +997,7 @@ test "the division tries terms as if they were published, even for the past, and
 
 test "only the division tries terms" {
   with_server(() => {
-    terms = each(json.encode(slow_local_behind_express()), "null")
+    terms: Terms? = each(some(samples.terms_with_slow_local(express_priority: 1)), none)
     expect try_terms(sign_up("ann"), terms, json.encode(in_the_peak)).status() == 403
     expect try_terms(anonymous(), terms, json.encode(in_the_peak)).status() == 401
   })
@@ -1050,7 +1020,7 @@ test "closures that are tried with terms get any trial's refusals" {
     division = log_in("division")
     tender = publish(division)
     for (closures, expected) in flawed_closures() {
-      refused = try_terms(division, samples.terms_json, closures)
+      refused = try_terms(division, samples.terms(), closures)
       expect refusal(refused) == expected
       expect refused.body == division.post("{tender}/trial", `{"closures":` + closures + "}").body
     }
@@ -1063,10 +1033,16 @@ test "closures that are tried with terms get any trial's refusals" {
 test "terms that are tried are refused as in publishing, whatever is wrong with the closures" {
   with_server(() => {
     division = log_in("division")
-    flawed_terms: List<(Text, Text)> = [
-      (terms_where_local_has("longest_wait", "49"), "422 terms.charges.local.cancellation"),
-      (terms_where_local_has("priority", "10"), "400 terms.charges.local.priority"),
-      (json.encode(terms_with_two_expresses(1)), "422 terms.timetable[0]"),
+    flawed_terms: List<(json.Tree, Text)> = [
+      (
+        samples.terms_where("charges.local.longest_wait", "49"),
+        "422 terms.charges.local.cancellation",
+      ),
+      (samples.terms_where("charges.local.priority", "10"), "400 terms.charges.local.priority"),
+      (
+        json.decode<json.Tree>(json.encode(samples.terms_with_two_expresses(1))),
+        "422 terms.timetable[0]",
+      ),
     ]
 
     for (terms, expected) in flawed_terms {
@@ -1083,8 +1059,8 @@ test "terms that are tried are refused as in publishing, whatever is wrong with 
 test "a window runs no further than the day on which the last train leaves" {
   with_server(() => {
     division = log_in("division")
-    (overnight, next_day) =
-      ([Leg { departs: 1439, arrives: 1450 }], [Leg { departs: 1440, arrives: 1450 }])
+    overnight = [ash_to_birch("L3", "local", 1439, 1450)]
+    next_day = [ash_to_birch("L3", "local", 1440, 1450)]
     for (terms, is_accepted) in [
       (samples.terms_until(1440), true),
       (samples.terms_until(1441), false),
@@ -1094,8 +1070,8 @@ test "a window runs no further than the day on which the last train leaves" {
       (samples.terms_until(2881, next_day), false),
       (Terms { ..samples.terms_until(2881), timetable: [] }, true),
     ] {
-      published = post_tender(division, json.encode(terms))
-      tried = try_terms(division, json.encode(terms), "[]")
+      published = post_tender(division, terms)
+      tried = try_terms(division, terms, "[]")
       if is_accepted {
         expect published.status() == 201 and tried.status() == 200
       } else {
@@ -1112,11 +1088,11 @@ test "terms with another flaw are refused for that, and not for their window" {
     division = log_in("division")
     flawed_terms: List<(Terms, Text)> = [
       (Terms { ..samples.terms(), work: [] }, "422 terms.work"),
-      (terms_with_two_expresses(1), "422 terms.timetable[0]"),
+      (samples.terms_with_two_expresses(1), "422 terms.timetable[0]"),
     ]
 
     for (flawed, expected) in flawed_terms {
-      terms = json.encode(Terms { ..flawed, window: samples.terms_until(2880).window })
+      terms = Terms { ..flawed, window: Window { from: 0, until: 2880 } }
       expect refusal(post_tender(division, terms)) == expected
       expect refusal(try_terms(division, terms, "[]")) == expected
     }
@@ -1156,7 +1132,7 @@ test "a trial or a report may close a track after the timetable's last day" {
     division = log_in("division")
     tender = sample_won_with(division, at_night)
     expect trial(division, tender, on_the_second_day).status() == 200
-    expect try_terms(division, samples.terms_json, json.encode(on_the_second_day)).status() == 200
+    expect try_terms(division, samples.terms(), json.encode(on_the_second_day)).status() == 200
     expect report(division, tender, on_the_second_day).json_at("total") == "1200.00"
   })
 }
@@ -1379,11 +1355,10 @@ test "each tender's own terms decide its bids, trials, ranking and bill" {
       (120, 30, 3, "210.00", "15.00"),
     ]
     paths = cases.map(((minutes, rate, fee, _, _)) => {
-      body = tender_json()
-        .replace(`"minutes": 120`, `"minutes": ` + "{minutes}")
-        .replace("20.50", "{rate}")
-        .replace(`"overrun_fee": 10`, `"overrun_fee": ` + "{fee}")
-      "/tenders/{division.post("/tenders", body).text_at("id")}"
+      var terms = Terms { ..samples.terms(), overrun_fee: Money(fee) }
+      terms.work[0].minutes = minutes
+      terms.charges["local"].per_minute = Money(rate)
+      publish(division, terms)
     })
 
     for at, (minutes, _, _, charge, _) in cases {
@@ -1409,7 +1384,7 @@ test "tenders on one line are each judged and billed alone, though together they
     lots = [("ann", "AB1"), ("bo", "AB2")].map(((name, track)) => {
       var terms = samples.terms()
       terms.work[0].track = Name(track)
-      (tender, plan) = (publish_terms(division, terms), [closed(Name(track), 420, 540)])
+      (tender, plan) = (publish(division, terms), [closed(Name(track), 420, 540)])
       expect bid(contractor(division, name), tender, 900, plan).status() == 200
       (name, tender, plan)
     })
@@ -1532,14 +1507,8 @@ fn expect_ranking(client: TestClient, tender: Str, offers: [Offer]) {
 
 // The plan below holds L1 for 512.50. An earlier build also canceled X2 behind it, for 5,512.50.
 fn terms_with_overtaking() -> Terms {
-  sample = samples.terms()
   Terms {
-    ..sample,
-    line: [sample.line[0]],
-    timetable: [
-      ("L1", "local", Leg { departs: 100, arrives: 130 }),
-      ("X2", "express", Leg { departs: 105, arrives: 115 }),
-    ].map(((name, class, leg)) => Train { name, class, from: "Ash", to: "Birch", legs: [leg] }),
+    ..samples.terms_with_expresses([ash_to_birch("X2", "express", 105, 115)]),
     work: [
       Job { track: "AB1", minutes: 5, shortest_closure: 5 },
       Job { track: "AB2", minutes: 240, shortest_closure: 60 },
@@ -1587,7 +1556,7 @@ fn judge_as_earlier_build(steps: Size) {
 
 // Each firm bids the same plan, and 100 more than the one before it.
 fn tender_of_equal_plans(division: TestClient, firms: [TestClient]) -> Text {
-  tender = publish_terms(division, terms_with_overtaking())
+  tender = publish(division, terms_with_overtaking())
   for at, firm in firms {
     expect bid(firm, tender, Money(10_000) + Money(100) * at, overtaking_plan).status() == 200
   }
@@ -1629,7 +1598,7 @@ test "a winner that an earlier build ranked on too little pays nothing for just 
     var terms = terms_with_overtaking()
     terms.charges["local"].per_minute = 300
     terms.charges["local"].cancellation = 9000
-    tender = publish_terms(division, terms)
+    tender = publish(division, terms)
     expect bid(contractor(division, "ann"), tender, 900, overtaking_plan).status() == 200
     leave_to_earlier_build(steps: 2)
     start([])
@@ -1729,7 +1698,7 @@ test "the division can change its password, and its first settings don't bring t
     restart_as("division")
     expect session_status(leaked) == 401
     expect try_login("division", "division password").status() == 401
-    expect as_user("division").with_login(changed).post("/tenders", tender_json()).status() == 201
+    expect post_tender(as_user("division").with_login(changed), samples.terms()).status() == 201
   })
 }
 
@@ -1753,11 +1722,11 @@ test "a new division's name shuts out the old division for good, and no other na
     division = log_in("division")
     (billed, ann, _) = readme_tender(division)
     bill = report(division, billed, in_the_peak)
-    open = publish_closing_in(division, 24h)
+    open = publish(division, closes_at: from_now(24h))
     sealed = bid(ann, open, 900, at_night)
 
     restart_as("ann")
-    expect log_in("ann").post("/tenders", tender_json()).status() == 403
+    expect post_tender(log_in("ann"), samples.terms()).status() == 403
     expect division.get("/contractors").status() == 200
 
     restart_as("works")
@@ -1931,14 +1900,14 @@ test "whatever fails as a new division is added, just one of the two has access"
   })
 }
 
-fn terms_with_every_field() -> Text {
-  samples.terms_json.replace(`"per_minute"`, `"priority": 1, "longest_wait": 40, "per_minute"`)
-}
+fn terms_with_every_field() -> Terms {
+  var terms = samples.terms()
+  for _, edit class in terms.charges {
+    class.priority = 1
+    class.longest_wait = 40
+  }
 
-fn publish_closing_in(division: TestClient, delay: Duration) -> Text {
-  closes_at = Moment.from_ms(checkpoint().at) + delay
-  body = tender_json("{closes_at}").replace(samples.terms_json, terms_with_every_field())
-  "/tenders/{division.post("/tenders", body).text_at("id")}"
+  terms
 }
 
 // A contractor who has won one tender and been billed for it, and has a sealed bid on another. The
@@ -1947,7 +1916,8 @@ fn set_up_customer(name: Str) -> Customer {
   division = log_in("division")
   renewed = change_password(contractor(division, name), "{name} password", "{name} password")
   (client, spare) = (as_user(name).with_login(renewed), log_in(name))
-  (won, open) = (publish_closing_in(division, 5s), publish_closing_in(division, 24h))
+  won = publish(division, terms_with_every_field(), closes_at: from_now(5s))
+  open = publish(division, terms_with_every_field(), closes_at: from_now(24h))
   for tender in [won, open] { expect bid(client, tender, 900, at_night).status() == 200 }
   _ = trial(client, open, at_night)
   _ = priced_trial(client, open, 900, at_night)

@@ -1,5 +1,4 @@
 import ./samples { closed }
-import ./terms { Leg }
 
 fn bill(plan: [Closure], actual: [Closure], terms: Terms = samples.terms()) -> Bill {
   bill_for(terms, plan, Disruption.caused_by(terms, plan), actual)
@@ -35,8 +34,7 @@ test "an early finish offsets the disruption of an overrun elsewhere, but not it
 
 test "an overrun that happens to help the trains still costs its fee" {
   // L2 takes the one track at 479, and holds up the express, unless the overrun cancels L2 first.
-  var terms = samples.terms()
-  terms.timetable[1].legs = [Leg { departs: 400, arrives: 410 }, Leg { departs: 479, arrives: 500 }]
+  terms = samples.terms_with_early_local()
   plan = [closed("AB1", 420, 540)]
   lucky = bill(plan, plan + [closed("BC1", 400, 440), closed("BC2", 400, 440)], terms)
   expect lucky.disruption.charge < Disruption.caused_by(terms, plan).charge
@@ -45,8 +43,7 @@ test "an overrun that happens to help the trains still costs its fee" {
 
 test "with no overrun there is no fee, but what the trains suffer beyond the plan is owed" {
   // The plan would have canceled L2 at Cedar. It runs instead, and holds up the express.
-  var terms = samples.terms()
-  terms.timetable[1].legs = [Leg { departs: 400, arrives: 410 }, Leg { departs: 479, arrives: 500 }]
+  terms = samples.terms_with_early_local()
   plan = [closed("AB1", 420, 540), closed("BC1", 400, 440), closed("BC2", 400, 440)]
   unlucky = bill(plan, plan[..1], terms)
   expect Disruption.caused_by(terms, plan).charge == 1000 and unlucky.disruption.charge == 2200

@@ -1,5 +1,4 @@
-import ./samples { closed }
-import ./terms { Leg }
+import ./samples { closed, leg }
 
 // In the sample, X1 crosses Ash-Birch from 480 to 490, and L2 comes back over it from 485 to 500.
 fn outcomes(closures: [Closure]) -> List<Outcome> { run_trains(samples.terms(), closures).outcomes }
@@ -34,16 +33,14 @@ test "waits at several stations add up" {
 
 test "of two trains that are ready together, the one that's listed first goes first" {
   var terms = samples.terms()
-  terms.timetable[0].legs = [Leg { departs: 485, arrives: 495 }, Leg { departs: 495, arrives: 500 }]
+  terms.timetable[0].legs = [leg(485, 495), leg(495, 500)]
   expect run_trains(terms, [closed("AB1", 0, 999)]).outcomes == [:arrived(0), :arrived(12)]
   terms.timetable.reverse()
   expect run_trains(terms, [closed("AB1", 0, 999)]).outcomes == [:arrived(0), :arrived(17)]
 }
 
 test "a lower train keeps clear of the legs that a higher one ran before it was canceled" {
-  var terms = samples.terms()
-  terms.charges["express"].priority = 1
-  terms.timetable[1].legs = [Leg { departs: 460, arrives: 473 }, Leg { departs: 479, arrives: 509 }]
+  terms = samples.terms_with_slow_local(express_priority: 1)
   closures = [closed("AB1", 0, 999), closed("BC1", 480, 999), closed("BC2", 480, 999)]
   expect run_trains(terms, closures).outcomes == [:canceled("Birch"), :arrived(13)]
 }

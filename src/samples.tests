@@ -1,7 +1,9 @@
-// The railway that most tests use: Ash - Birch - Cedar, with two tracks in each section.
+// The terms and closures that tests share. Most use the railway in example/terms.json, which is
+// Ash - Birch - Cedar with two tracks in each section. The express X1 crosses Ash - Birch from 480
+// to 490, and the local L2 comes back over it from 485 to 500.
 import json
 import ./plans { Closure, ClosureTime }
-import ./terms { Job, Leg, Minute, Name, Terms, Train, Window }
+import ./terms { Job, Leg, Minute, Name, Priority, Terms, Train, Window }
 
 pub const terms_json: Str = embed "../example/terms.json"
 
@@ -13,18 +15,44 @@ pub fn closed(track: Name, from: ClosureTime, until: ClosureTime) -> Closure {
   Closure { track, from, until }
 }
 
+pub fn leg(departs: Minute, arrives: Minute) -> Leg { Leg { departs, arrives } }
+
+pub fn ash_to_birch(name: Name, class: Name, departs: Minute, arrives: Minute) -> Train {
+  Train { name, class, from: "Ash", to: "Birch", legs: [leg(departs, arrives)] }
+}
+
+pub fn birch_to_ash(name: Name, class: Name, departs: Minute, arrives: Minute) -> Train {
+  Train { ..ash_to_birch(name, class, departs, arrives), from: "Birch", to: "Ash" }
+}
+
+// The sample with a line that ends at Birch, and with just these trains.
+pub fn terms_on_one_section(trains: [Train]) -> Terms {
+  sample = terms()
+  Terms { ..sample, line: [sample.line[0]], timetable: trains }
+}
+
+// The local L1 is due over the one section from 100 to 130, and these trains run beside it.
+pub fn terms_with_expresses(expresses: [Train]) -> Terms {
+  terms_on_one_section([ash_to_birch("L1", "local", 100, 130)] + expresses)
+}
+
+// If the expresses choose first, they take a track each and leave none for the local.
+pub fn terms_with_two_expresses(priority: Priority?) -> Terms {
+  var sample = terms_with_expresses([
+    ash_to_birch("X2", "express", 105, 115),
+    birch_to_ash("X3", "express", 118, 128),
+  ])
+
+  sample.charges["express"].priority = priority
+  sample
+}
+
 // With AB1 closed, L1 takes AB2 and holds up X2. Closing AB2 as well can cancel L1, which is
 // cheaper.
 pub fn terms_where_closing_more_is_cheaper() -> Terms {
-  sample = terms()
-  (local, express) = (Leg { departs: 480, arrives: 505 }, Leg { departs: 481, arrives: 491 })
+  trains = [ash_to_birch("L1", "local", 480, 505), birch_to_ash("X2", "express", 481, 491)]
   Terms {
-    ..sample,
-    line: [sample.line[0]],
-    timetable: [
-      Train { name: "L1", class: "local", from: "Ash", to: "Birch", legs: [local] },
-      Train { name: "X2", class: "express", from: "Birch", to: "Ash", legs: [express] },
-    ],
+    ..terms_on_one_section(trains),
     work: [
       Job { track: "AB1", minutes: 120, shortest_closure: 10 },
       Job { track: "AB2", minutes: 10, shortest_closure: 10 },
@@ -33,13 +61,37 @@ pub fn terms_where_closing_more_is_cheaper() -> Terms {
   }
 }
 
-// The sample with a window from minute 0, and with more locals from Ash to Birch.
-pub fn terms_until(until: Minute, more_locals: [Leg] = []) -> Terms {
-  var sample = Terms { ..terms(), window: Window { from: 0, until } }
-  for at, leg in more_locals {
-    local = Train { name: "M{at}", class: "local", from: "Ash", to: "Birch", legs: [leg] }
-    sample.timetable.push(local)
-  }
+// With AB1 closed, L2 takes AB2 just before X1 is due. X1 is then canceled, unless it has priority.
+pub fn terms_with_slow_local(express_priority: Priority? = none) -> Terms {
+  var sample = terms()
+  sample.timetable[1].legs = [leg(460, 473), leg(479, 509)]
+  sample.charges["express"].priority = express_priority
+  sample
+}
 
+// With AB1 closed, L2 takes AB2 at 479 and holds up X1. It leaves Cedar at 400, so closing Birch -
+// Cedar then cancels it, and doesn't touch X1.
+pub fn terms_with_early_local() -> Terms {
+  var sample = terms()
+  sample.timetable[1].legs = [leg(400, 410), leg(479, 500)]
+  sample
+}
+
+// The sample with a window from minute 0, and with any more trains.
+pub fn terms_until(until: Minute, more_trains: [Train] = []) -> Terms {
+  sample = terms()
+  Terms { ..sample, timetable: sample.timetable + more_trains, window: Window { from: 0, until } }
+}
+
+// The window is the whole of the 366 days, so the last of them has a train.
+pub fn terms_for_a_year() -> Terms {
+  terms_until(527_040, [ash_to_birch("L3", "local", 526_000, 526_010)])
+}
+
+// The sample with the field at this path set to any JSON, even a value that Terms can't hold.
+pub fn terms_where(path: Str, value_json: Str) -> json.Tree {
+  var sample = json.Tree.read_json(terms_json) else panic("the sample is JSON")
+  value = json.Tree.read_json(value_json) else panic("the value isn't JSON")
+  if not sample.put_at(path.split('.').list(), value) { panic("the sample has no such place") }
   sample
 }

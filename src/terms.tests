@@ -1,36 +1,62 @@
-import ./samples
+import ./samples { leg }
 
-// Returns the field that's at fault once the sample's JSON has been edited, or "" if none is.
-fn flawed_field(original: Str, replacement: Str) -> Text {
-  edited = json.decode<Terms>(samples.terms_json.replace(original, replacement))
-  edited.check() catch e { return error.field_of(e) }
+// Returns the field that's at fault once the sample has been edited, or "" if none is.
+fn flawed_field(change: fn(edit Terms)) -> Text {
+  var terms = samples.terms()
+  change(edit terms)
+  terms.check() catch e { return error.field_of(e) }
   ""
 }
 
-test flawed_field {
-  "Ash", "Alder"                                   => ""
-  `"from": "Birch"`, `"from": "Elm"`               => "line[1].from"
-  `"Birch", "to": "Cedar"`, `"Birch", "to": "Ash"` => "line[1].to"
-  "BC2", "AB2"                                     => "line[1].tracks"
-  "5000", "3000"                                   => ""
-  "5000", "2999.99"                                => "charges.express.cancellation"
-  "L2", "X1"                                       => "timetable[1].name"
-  `"class": "local"`, `"class": "freight"`         => "timetable[1].class"
-  `"Ash", "to": "Cedar"`, `"Ash", "to": "Elm"`     => "timetable[0]"
-  `"Ash", "to": "Cedar"`, `"Birch", "to": "Cedar"` => "timetable[0]"
-  "491", "490"                                     => ""
-  "491", "489"                                     => "timetable[0].legs[1]"
-  `"track": "AB1"`, `"track": "XY1"`               => "work[0].track"
-  `"minutes": 120`, `"minutes": 1440`              => ""
-  `"minutes": 120`, `"minutes": 1441`              => "work[0]"
-  `"shortest_closure": 60`, `"shortest_closure": 1441` => "work[0]"
+test "a station may have any name" {
+  expect "" == flawed_field(terms => {
+    terms.line[0].from = "Alder"
+    terms.timetable[0].from = "Alder"
+    terms.timetable[1].to = "Alder"
+  })
+}
+
+test "the sections join up, and no station or track is named twice" {
+  expect flawed_field(terms => terms.line[1].from = "Elm") == "line[1].from"
+  expect flawed_field(terms => terms.line[1].to = "Ash") == "line[1].to"
+  expect flawed_field(terms => terms.line[1].tracks = ["BC1", "AB2"]) == "line[1].tracks"
+}
+
+test "a cancellation costs at least as much as the longest wait" {
+  expect flawed_field(terms => terms.charges["express"].cancellation = 3000) == ""
+  expect flawed_field(terms => terms.charges["express"].cancellation = 2999.99)
+    == "charges.express.cancellation"
+}
+
+test "a train has its own name, a class with charges, and a leg for each section of its route" {
+  expect flawed_field(terms => terms.timetable[1].name = "X1") == "timetable[1].name"
+  expect flawed_field(terms => terms.timetable[1].class = "freight") == "timetable[1].class"
+  expect flawed_field(terms => terms.timetable[0].to = "Elm") == "timetable[0]"
+  expect flawed_field(terms => terms.timetable[0].from = "Birch") == "timetable[0]"
+}
+
+test "a train leaves a station no sooner than it arrives" {
+  expect flawed_field(terms => terms.timetable[0].legs[1] = leg(490, 500)) == ""
+  expect flawed_field(terms => terms.timetable[0].legs[1] = leg(489, 500)) == "timetable[0].legs[1]"
+}
+
+test "a job is on the line, and fits in the window" {
+  expect flawed_field(terms => terms.work[0].track = "XY1") == "work[0].track"
+  expect flawed_field(terms => terms.work[0].minutes = 1440) == ""
+  expect flawed_field(terms => terms.work[0].minutes = 1441) == "work[0]"
+  expect flawed_field(terms => terms.work[0].shortest_closure = 1441) == "work[0]"
 }
 
 test "there is some work, and no track has two jobs" {
-  terms = samples.terms()
-  expect Terms { ..terms, work: [] }.check() fails e and error.field_of(e) == "work"
-  expect Terms { ..terms, work: terms.work + terms.work }.check() fails twice
-    and error.field_of(twice) == "work[1].track"
+  expect flawed_field(terms => terms.work = []) == "work"
+  expect flawed_field(terms => terms.work = terms.work + terms.work) == "work[1].track"
+}
+
+test "there is no more work than a plan can hold, and no more than 100,000 legs" {
+  expect flawed_field(terms => terms.work = List.filled(1001, terms.work[0])) == "work"
+
+  long = Train { ..samples.terms().timetable[0], legs: List.filled(100_001, leg(480, 490)) }
+  expect flawed_field(terms => terms.timetable = [long]) == "timetable"
 }
 
 test "a route follows the line in either direction" {
@@ -38,14 +64,4 @@ test "a route follows the line in either direction" {
   expect terms.route(terms.timetable[0]) is some(out) and out.section_of(1) == 1
   expect terms.route(terms.timetable[1]) is some(back) and back.section_of(1) == 0
   expect terms.route(Train { ..terms.timetable[0], to: "Ash", legs: [] }) is none
-}
-
-test "there is no more work than a plan can hold, and no more than 100,000 legs" {
-  terms = samples.terms()
-  expect Terms { ..terms, work: List.filled(1001, terms.work[0]) }.check() fails work
-    and error.field_of(work) == "work"
-
-  long = Train { ..terms.timetable[0], legs: List.filled(100_001, terms.timetable[0].legs[0]) }
-  expect Terms { ..terms, timetable: [long] }.check() fails legs
-    and error.field_of(legs) == "timetable"
 }
