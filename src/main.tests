@@ -14,48 +14,20 @@ import ./disruption { Disruption }
 import ./money { Money }
 import ./plans { Closure, ClosureTime, overlap }
 import ./ranking { rank, Score }
-import ./samples { ash_to_birch, birch_to_ash, closed }
+import ./samples {
+  ash_to_birch, at_night, birch_to_ash, closed, in_the_peak, l2_held_for_x1, no_closures,
+  no_disruption, on_the_second_day,
+}
+import ./scenes/steps {
+  amounts, bid, change_password, close, contractor, first_settings, from_now, join_as, log_in,
+  offer, placing, post_tender, publish, ranked_names, ranked_tender, readme_offers, refusal, report,
+  session_status, sign_up, Span, span, three_way_ranking, three_way_tender, trial, try_login,
+  try_terms, wait_for_ranking, with_server,
+}
 import ./state { Bid, Tender }
 import ./terms { Job, Name, Priority, Terms, Train, Wait, Window }
 
 with scenarios
-
-const first_settings = ["DIVISION_NAME=division", "DIVISION_PASSWORD=division password"]
-
-fn with_server(scene: fn()) { scenarios.run(main, settings: first_settings, scene) }
-
-fn sign_up(name: Str) -> TestClient {
-  as_user(name).with_login(anonymous().post("/join", "name={name}&password={name}+password", :form))
-}
-
-fn log_in(name: Str) -> TestClient {
-  as_user(name)
-    .with_login(anonymous().post("/login", "name={name}&password={name}+password", :form))
-}
-
-const ten_o_clock = "2027-03-01T10:00:00Z"
-
-fn from_now(delay: Duration) -> Text { "{Moment.from_ms(checkpoint().at) + delay}" }
-
-fn post_tender<T: Json>(client: TestClient, terms: T, closes_at: Str = ten_o_clock) -> Reply {
-  client.post(
-    "/tenders",
-    json.object()
-      .put("title", "New rails")
-      .put("closes_at", closes_at)
-      .put("terms", terms)
-      .finish(),
-  )
-}
-
-// Returns the path of a new tender.
-fn publish(
-  division: TestClient,
-  terms: Terms = samples.terms(),
-  closes_at: Str = ten_o_clock,
-) -> Text {
-  "/tenders/{post_tender(division, terms, closes_at).text_at("id")}"
-}
 
 test "only the division publishes a tender" {
   with_server(() => {
@@ -136,15 +108,20 @@ test "the division approves contractors and revokes its approval" {
   })
 }
 
-fn join_as(name: Str, password: Str = "a long password") -> Reply {
-  anonymous().post("/join", json.object().put("name", name).put("password", password).finish())
-}
-
 test "an email address is refused as a name, since it couldn't be approved" {
   with_server(() => {
     reply = join_as(each("bids@rail.example", "Rail@Work"))
     expect reply.status() == 400
     expect reply.text_at("error") == "bad_name" and reply.text_at("field") == "name"
+  })
+}
+
+test "joining and logging in take a form, as well as JSON" {
+  with_server(() => {
+    for path in ["/join", "/login"] {
+      reply = anonymous().post(path, "name=ann&password=ann+password", :form)
+      expect session_status(as_user("ann").with_login(reply)) == 200
+    }
   })
 }
 
@@ -179,19 +156,6 @@ test "whoever can join can be approved, bid and be revoked" (spelling: Spelling)
     expect division.delete(path).status() == 204
     expect bid(client, tender, 800, at_night).status() == 403
   })
-}
-
-fn contractor(division: TestClient, name: Str) -> TestClient {
-  client = sign_up(name)
-  expect division.put("/contractors/{name}", "").status() == 204
-  client
-}
-
-const at_night = [closed("AB1", 0, 120)]
-const in_the_peak = [closed("AB1", 420, 540)]  // This holds L2 for 7 minutes, which costs 143.50.
-
-fn bid(client: TestClient, tender: Str, price: Money, closures: [Closure]) -> Reply {
-  client.put("{tender}/bid", json.object().put("price", price).put("closures", closures).finish())
 }
 
 test "a contractor can replace or withdraw its bid until closing" {
@@ -266,16 +230,12 @@ test "before closing, not even the division can tell that Ann has bid" {
 
     for outsider in [bo, division] {
       _ = trial(outsider, tender, at_night)
-      _ = priced_trial(outsider, tender, 1000, at_night)
-      _ = try_terms(outsider, samples.terms(), json.encode(at_night))
+      _ = trial(outsider, tender, at_night, price: 1000)
+      _ = try_terms(outsider, samples.terms(), at_night)
       _ = report(outsider, tender, at_night)
       _ = change_password(outsider, "a wrong guess", "a new password")
     }
   })
-}
-
-fn wait_for_ranking(client: TestClient, tender: Str) {
-  expect becomes_true(1m, () => client.get(tender).text_at("stage") == "ranked")
 }
 
 test "a tender closes by itself, and stays closed if the clock goes back" {
@@ -293,42 +253,15 @@ test "a tender closes by itself, and stays closed if the clock goes back" {
   })
 }
 
-// Goes to the tender's closing time, and waits until it's ranked.
-fn close(client: TestClient, tender: Str) {
-  move_clock(1h)
-  wait_for_ranking(client, tender)
-}
-
-// Returns a tender on which each lower price comes with more disruption, and then Ann, Bo and Cy.
-fn tender_with_bids(division: TestClient) -> (Text, List<TestClient>) {
-  // AB2 has a job too, so that Cy may block the line. The others do it after the trains have gone.
-  var terms = samples.terms()
-  terms.work.push(Job { track: "AB2", minutes: 1, shortest_closure: 1 })
-  second_job = [closed("AB2", 600, 601)]
-
-  (tender, clients) =
-    (publish(division, terms), ["ann", "bo", "cy"].map(name => contractor(division, name)))
-  expect bid(clients[0], tender, 9900, in_the_peak[..] + second_job).status() == 200
-  expect bid(clients[1], tender, 10_000, at_night[..] + second_job).status() == 200
-  expect bid(clients[2], tender, 5000, [closed("AB1", 0, 511), closed("AB2", 0, 511)]).status()
-    == 200
-  (tender, clients)
-}
-
-const expected_ranking = `{"winner":"bo","ranking":[`
-  + `{"rank":1,"contractor":"bo","price":10000.00,"disruption":0.00,"total":10000.00},`
-  + `{"rank":2,"contractor":"ann","price":9900.00,"disruption":143.50,"total":10043.50},`
-  + `{"rank":3,"contractor":"cy","price":5000.00,"disruption":5533.00,"total":10533.00}]}`
-
 test "the dearest repair wins if it's the cheapest with passengers counted" {
   with_server(() => {
     division = log_in("division")
-    (tender, clients) = tender_with_bids(division)
+    (tender, clients) = three_way_tender(division)
     expect division.get("{tender}/ranking").status() == 409
     expect division.get("{tender}/ranking/1").status() == 409
 
     close(division, tender)
-    expect division.get("{tender}/ranking").body == expected_ranking
+    expect division.get("{tender}/ranking").body == three_way_ranking
     expect clients[0].get("{tender}/ranking/3").json_at("disruption")
       == `{"delays":[{"train":"L2","minutes":26,"charge":533.00}],`
         + `"cancellations":[{"train":"X1","at":"Ash","charge":5000.00}],"charge":5533.00}`
@@ -339,7 +272,7 @@ test "the dearest repair wins if it's the cheapest with passengers counted" {
 test "a revoked contractor's bid stands unless it's withdrawn" {
   with_server(() => {
     division = log_in("division")
-    (tender, clients) = tender_with_bids(division)
+    (tender, clients) = three_way_tender(division)
     for name in ["ann", "bo"] {
       expect division.delete("/contractors/{name}").status() == 204
     }
@@ -349,14 +282,6 @@ test "a revoked contractor's bid stands unless it's withdrawn" {
     expect ranked_names(division, tender) == "bo cy"
     expect report(division, tender, at_night).text_at("contractor") == "bo"
   })
-}
-
-// Returns the contractors' names, with the winner first.
-fn ranked_names(client: TestClient, tender: Str) -> Text {
-  ranking = client.get("{tender}/ranking")
-  List
-    .filled_by(ranking.int_at("ranking.size"), at => ranking.text_at("ranking.{at}.contractor"))
-    .join(" ")
 }
 
 test "a tie goes to less disruption and then the earlier seal, and a new bid is sealed anew" {
@@ -383,7 +308,7 @@ test "a tie goes to less disruption and then the earlier seal, and a new bid is 
 test "a tender with no bids has no winner, whatever was bid on another" {
   with_server(() => {
     division = log_in("division")
-    (empty, _) = (publish(division), tender_with_bids(division))
+    (empty, _) = (publish(division), three_way_tender(division))
     close(division, empty)
     expect division.get("{empty}/ranking").body == `{"winner":null,"ranking":[]}`
   })
@@ -394,13 +319,13 @@ test "whatever fails during closing, the ranking is the same" {
   set_time_limit(2m)
   with_server(() => {
     division = log_in("division")
-    (tender, _) = tender_with_bids(division)
+    (tender, _) = three_way_tender(division)
     simulate(() => {
       move_clock(1h)
       wait(5s)
     })
 
-    expect becomes_true(2m, () => division.get("{tender}/ranking").body == expected_ranking)
+    expect becomes_true(2m, () => division.get("{tender}/ranking").body == three_way_ranking)
   })
 }
 
@@ -447,14 +372,10 @@ test "whatever fails, a bid that was acknowledged is ranked" {
   })
 }
 
-fn report(client: TestClient, tender: Str, closures: [Closure]) -> Reply {
-  client.put("{tender}/actual", json.object().put("closures", closures).finish())
-}
-
 test "the winner is billed for its overruns, and a new report replaces the bill" {
   with_server(() => {
     division = log_in("division")
-    (tender, clients) = tender_with_bids(division)
+    (tender, clients) = three_way_tender(division)
     (ann, bo) = (clients[0], clients[1])
     close(division, tender)
     expect bo.get("{tender}/bill").status() == 404
@@ -477,16 +398,14 @@ test "the winner is billed for its overruns, and a new report replaces the bill"
 
     expect report(division, tender, at_night).json_at("total") == "0.00"
     expect bo.get("{tender}/bill").json_at("total") == "0.00"
-    expect bo.get("{tender}/ranking").body == expected_ranking
+    expect bo.get("{tender}/ranking").body == three_way_ranking
   })
 }
 
 test "a winner isn't billed again for the disruption that it was ranked on" {
   with_server(() => {
     division = log_in("division")
-    (ann, tender) = (contractor(division, "ann"), publish(division))
-    expect bid(ann, tender, 900, in_the_peak).status() == 200
-    close(division, tender)
+    tender = ranked_tender(division, [offer("ann", 900, in_the_peak)])
     expect report(division, tender, in_the_peak).json_at("total") == "0.00"
     expect report(division, tender, [closed("AB1", 420, 545)]).json_at("total") == "50.00"
 
@@ -498,25 +417,10 @@ test "a winner isn't billed again for the disruption that it was ranked on" {
   })
 }
 
-// Ann wins the sample tender with this plan.
-fn sample_won_with(division: TestClient, plan: [Closure]) -> Text {
-  tender = publish(division)
-  expect bid(contractor(division, "ann"), tender, 900, plan).status() == 200
-  close(division, tender)
-  tender
-}
-
-const no_disruption = `{"delays":[],"cancellations":[],"charge":0.00}`
-
-// Returns a bill's fee, extra disruption and total.
-fn amounts(bill: Reply) -> Text {
-  "{bill.json_at("fee")} + {bill.json_at("extra_disruption")} = {bill.json_at("total")}"
-}
-
 test "a winner who switches tracks isn't billed for canceling trains that ran" {
   with_server(() => {
     division = log_in("division")
-    tender = sample_won_with(division, in_the_peak)
+    tender = ranked_tender(division, [offer("ann", 900, in_the_peak)])
     bill = report(division, tender, [closed("AB1", 420, 450), closed("AB2", 450, 540)])
     expect amounts(bill) == "900.00 + 0.00 = 900.00"
     expect bill.json_at("planned_disruption") == "143.50"
@@ -530,7 +434,8 @@ test "a winner who overruns pays for what the trains suffered beyond its plan" {
   with_server(() => {
     division = log_in("division")
     actual = [closed("AB1", 420, 450), closed("AB1", 470, 497), closed("AB2", 470, 497)]
-    bill = report(division, sample_won_with(division, in_the_peak), actual)
+    tender = ranked_tender(division, [offer("ann", 900, in_the_peak)])
+    bill = report(division, tender, actual)
     expect amounts(bill) == "270.00 + 1802.50 = 2072.50"
     expect bill.json_at("overruns") == json.encode([closed("AB2", 470, 497)])
     expect bill.json_at("disruption")
@@ -542,7 +447,7 @@ test "a winner who overruns pays for what the trains suffered beyond its plan" {
 test "a bill lists no train if none was held, and that saving doesn't reduce the fee" {
   with_server(() => {
     division = log_in("division")
-    tender = sample_won_with(division, in_the_peak)
+    tender = ranked_tender(division, [offer("ann", 900, in_the_peak)])
     moved = report(division, tender, at_night)
     expect moved.json_at("disruption") == no_disruption
     expect amounts(moved) == "1200.00 + 0.00 = 1200.00"
@@ -556,19 +461,16 @@ test "a bill lists no train if none was held, and that saving doesn't reduce the
 const just_the_work = [closed("AB1", 420, 540), closed("AB2", 420, 430)]
 
 // Bo's price is 1,500 above Ann's, and he wins by a third closure, which cancels L1.
-fn tender_won_by_closing_more(division: TestClient) -> Text {
-  tender = publish(division, samples.terms_where_closing_more_is_cheaper())
-  expect bid(contractor(division, "ann"), tender, 10_000, just_the_work).status() == 200
-  plan = just_the_work[..] + [closed("AB2", 491, 511)]
-  expect bid(contractor(division, "bo"), tender, 11_500, plan).status() == 200
-  close(division, tender)
-  tender
-}
+const won_by_closing_more = [
+  offer("ann", 10_000, just_the_work),
+  offer("bo", 11_500, just_the_work[..] + [closed("AB2", 491, 511)]),
+]
 
 test "a winner pays for the disruption of leaving out the closure that it won by" {
   with_server(() => {
     division = log_in("division")
-    tender = tender_won_by_closing_more(division)
+    tender =
+      ranked_tender(division, won_by_closing_more, samples.terms_where_closing_more_is_cheaper())
     expect division.get("{tender}/ranking").body
       == `{"winner":"bo","ranking":[`
         + `{"rank":1,"contractor":"bo","price":11500.00,"disruption":1000.00,"total":12500.00},`
@@ -586,7 +488,8 @@ test "a winner pays for the disruption of leaving out the closure that it won by
 test "a winner pays nothing for its planned minutes, however they're listed, or for a saving" {
   with_server(() => {
     division = log_in("division")
-    tender = tender_won_by_closing_more(division)
+    tender =
+      ranked_tender(division, won_by_closing_more, samples.terms_where_closing_more_is_cheaper())
     thirds: List<List<Closure>> = [
       [closed("AB2", 491, 511)],
       [closed("AB2", 491, 500), closed("AB2", 500, 511)],
@@ -608,7 +511,7 @@ test "a winner pays nothing for its planned minutes, however they're listed, or 
 test "a report needs the division, a winner, and closures that could have happened" {
   with_server(() => {
     division = log_in("division")
-    (empty, (tender, clients)) = (publish(division), tender_with_bids(division))
+    (empty, (tender, clients)) = (publish(division), three_way_tender(division))
     expect report(division, tender, at_night).text_at("error") == "not_ranked"
     close(division, tender)
     expect report(division, empty, at_night).text_at("error") == "no_winner"
@@ -621,30 +524,14 @@ test "a report needs the division, a winner, and closures that could have happen
   })
 }
 
-// Ann wins a tender with this plan. Its window is the whole of the 366 days.
-fn tender_won_with(division: TestClient, plan: [Closure]) -> Text {
-  tender = publish(division, samples.terms_for_a_year())
-  expect bid(contractor(division, "ann"), tender, 900, plan).status() == 200
-  close(division, tender)
-  tender
-}
-
-// This isn't a Closure, so that what a test can send isn't limited by the server's own type.
-data Span is Json { track: Text, from: Int, until: Int }
-
-fn span(track: Str, from: Int, until: Int) -> Span { Span { track, from, until } }
-
-fn report_spans(division: TestClient, tender: Str, spans: [Span]) -> Reply {
-  division.put("{tender}/actual", json.object().put("closures", spans).finish())
-}
-
 test "an overrun is billed before the first minute of the terms, and after the last" {
   with_server(() => {
     division = log_in("division")
-    tender = tender_won_with(division, [closed("AB1", 0, 60), closed("AB1", 526_980, 527_040)])
+    plan = [closed("AB1", 0, 60), closed("AB1", 526_980, 527_040)]
+    tender = ranked_tender(division, [offer("ann", 900, plan)], samples.terms_for_a_year())
     (actual, total) =
       each((span("AB1", -30, 60), "300.00"), (span("AB1", 526_980, 527_045), "50.00"))
-    bill = report_spans(division, tender, [actual])
+    bill = report(division, tender, [actual])
     expect bill.status() == 200 and bill.json_at("total") == total
   })
 }
@@ -653,7 +540,8 @@ test "a winner whose plan has 1,000 closures is billed for one more" {
   with_server(() => {
     division = log_in("division")
     plan = List.filled_by(1000, i => closed("AB1", 1000 + 100 * i, 1060 + 100 * i))
-    bill = report(division, tender_won_with(division, plan), plan + [closed("AB2", 0, 7)])
+    tender = ranked_tender(division, [offer("ann", 900, plan)], samples.terms_for_a_year())
+    bill = report(division, tender, plan + [closed("AB2", 0, 7)])
     expect bill.status() == 200 and bill.json_at("total") == "70.00"
   })
 }
@@ -671,16 +559,16 @@ test "wherever a plan lies, each minute that its winner strays from it is billed
   set_time_limit(2m)
   with_server(() => {
     division = log_in("division")
-    tender = tender_won_with(division, [closed("AB1", starts, starts + 120)])
+    plan = [closed("AB1", starts, starts + 120)]
+    tender = ranked_tender(division, [offer("ann", 900, plan)], samples.terms_for_a_year())
     actual = List.filled_by(unplanned, i => span("BC1", starts + 2 * i, starts + 2 * i + 1))
       + [span("AB1", starts - early, starts + 120 + late)]
-    bill = report_spans(division, tender, actual)
+    bill = report(division, tender, actual)
     expect bill.status() == 200
     expect bill.json_at("fee") == "{10 * (early + late + unplanned)}.00"
 
     // The same closures can be tried, to see what they did to the trains.
-    expect division.post("{tender}/trial", json.object().put("closures", actual).finish()).status()
-      == 200
+    expect trial(division, tender, actual).status() == 200
   })
 }
 
@@ -702,14 +590,10 @@ test "a contractor who lost can't tell that the winner has been billed" {
   })
 }
 
-fn trial(client: TestClient, tender: Str, closures: [Closure]) -> Reply {
-  client.post("{tender}/trial", json.object().put("closures", closures).finish())
-}
-
 test "a trial shows each train's passage, and the disruption that a bid is later charged" {
   with_server(() => {
     division = log_in("division")
-    (tender, clients) = tender_with_bids(division)
+    (tender, clients) = three_way_tender(division)
     tried = trial(clients[0], tender, in_the_peak)
     expect tried.json_at("tracks.AB1") == "[]"
     expect tried.json_at("tracks.AB2")
@@ -741,7 +625,8 @@ test "a bill lists just what a trial of the reported closures shows" (
 
   with_server(() => {
     division = log_in("division")
-    tender = sample_won_with(division, [closed("AB1", plan_ends - 120, plan_ends)])
+    plan = [closed("AB1", plan_ends - 120, plan_ends)]
+    tender = ranked_tender(division, [offer("ann", 900, plan)])
     expect report(division, tender, actual).json_at("disruption")
       == trial(division, tender, actual).json_at("disruption")
   })
@@ -826,9 +711,6 @@ test "an express goes ahead only if the waiting train stays a headway behind it"
   })
 }
 
-// Returns a refusal's status and field.
-fn refusal(reply: Reply) -> Text { "{reply.status()} {reply.text_at("field")}" }
-
 test "a class may wait for longer than the tender's other trains" {
   with_server(() => {
     division = log_in("division")
@@ -872,22 +754,13 @@ test "a class's wait is a whole number from 0 to 1,440, and is shown just where 
   })
 }
 
-// Ann bids less for the peak than Bo does for the night, and the tender is ranked.
-fn tender_of_peak_and_night(division: TestClient, terms: Terms) -> Text {
-  tender = publish(division, terms)
-  expect bid(contractor(division, "ann"), tender, 10_000, in_the_peak).status() == 200
-  expect bid(contractor(division, "bo"), tender, 12_000, at_night).status() == 200
-  close(division, tender)
-  tender
-}
-
-const l2_held_for_x1 =
-  `{"delays":[{"train":"L2","minutes":13,"charge":266.50}],"cancellations":[],"charge":266.50}`
+const peak_and_night = [offer("ann", 10_000, in_the_peak), offer("bo", 12_000, at_night)]
 
 test "a local that was ready first is held for an express, in a trial, the ranking and the bill" {
   with_server(() => {
     division = log_in("division")
-    tender = tender_of_peak_and_night(division, samples.terms_with_slow_local(express_priority: 1))
+    tender =
+      ranked_tender(division, peak_and_night, samples.terms_with_slow_local(express_priority: 1))
     expect trial(division, tender, in_the_peak).json_at("tracks.AB2")
       == `[{"train":"X1","direction":"outbound","enters":480,"leaves":490},`
         + `{"train":"L2","direction":"inbound","enters":492,"leaves":522}]`
@@ -914,7 +787,7 @@ test "classes of equal priority are first come, first served" {
     terms.charges["local"].priority = local
 
     division = log_in("division")
-    tender = tender_of_peak_and_night(division, terms)
+    tender = ranked_tender(division, peak_and_night, terms)
     expect ranked_names(division, tender) == "bo ann"
     expect division.get("{tender}/ranking/2").json_at("disruption")
       == `{"delays":[],"cancellations":[{"train":"X1","at":"Ash","charge":5000.00}],`
@@ -976,10 +849,6 @@ test "a timetable has to run on time under its own priorities" {
   })
 }
 
-fn try_terms<T: Json>(client: TestClient, terms: T, closures_json: Str) -> Reply {
-  client.post("/trial", `{"closures":` + closures_json + `,"terms":` + json.encode(terms) + "}")
-}
-
 test "the division tries terms as if they were published, even for the past, and saves nothing" {
   with_server(() => {
     division = log_in("division")
@@ -988,7 +857,7 @@ test "the division tries terms as if they were published, even for the past, and
     listed = division.get("/tenders")
 
     terms.starts_at = each(terms.starts_at, Moment.epoch())
-    tried = try_terms(division, terms, json.encode(in_the_peak))
+    tried = try_terms(division, terms, in_the_peak)
     expect tried.status() == 200 and tried.body == published.body
     expect tried.json_at("disruption") == l2_held_for_x1
     expect division.get("/tenders").body == listed.body
@@ -998,31 +867,29 @@ test "the division tries terms as if they were published, even for the past, and
 test "only the division tries terms" {
   with_server(() => {
     terms: Terms? = each(some(samples.terms_with_slow_local(express_priority: 1)), none)
-    expect try_terms(sign_up("ann"), terms, json.encode(in_the_peak)).status() == 403
-    expect try_terms(anonymous(), terms, json.encode(in_the_peak)).status() == 401
+    expect try_terms(sign_up("ann"), terms, in_the_peak).status() == 403
+    expect try_terms(anonymous(), terms, in_the_peak).status() == 401
   })
 }
 
 // Each of these is refused in a trial of the sample, with this status and field.
-fn flawed_closures() -> List<(Text, Text)> {
-  [
-    (json.encode([span("ZZ9", 420, 540)]), "422 closures[0].track"),
-    (json.encode([span("AB1", 0, 9), span("AB1", 8, 20)]), "422 closures[1]"),
-    (json.encode([span("AB1", 9, 9)]), "400 closures[0]"),
-    (json.encode([span("AB1", -527_041, 0)]), "400 closures[0].from"),
-    (json.encode(List.filled_by(2001, i => span("AB1", i, i + 1))), "400 closures"),
-    ("null", "400 closures"),
-  ]
-}
+const flawed_closures: List<(List<Span>?, Text)> = [
+  ([span("ZZ9", 420, 540)], "422 closures[0].track"),
+  ([span("AB1", 0, 9), span("AB1", 8, 20)], "422 closures[1]"),
+  ([span("AB1", 9, 9)], "400 closures[0]"),
+  ([span("AB1", -527_041, 0)], "400 closures[0].from"),
+  (List.filled_by(2001, i => span("AB1", i, i + 1)), "400 closures"),
+  (none, "400 closures"),  // This is sent as null.
+]
 
 test "closures that are tried with terms get any trial's refusals" {
   with_server(() => {
     division = log_in("division")
     tender = publish(division)
-    for (closures, expected) in flawed_closures() {
+    for (closures, expected) in flawed_closures {
       refused = try_terms(division, samples.terms(), closures)
       expect refusal(refused) == expected
-      expect refused.body == division.post("{tender}/trial", `{"closures":` + closures + "}").body
+      expect refused.body == trial(division, tender, closures).body
     }
 
     expect refusal(division.post("/trial", `{"terms":` + samples.terms_json + "}"))
@@ -1048,8 +915,8 @@ test "terms that are tried are refused as in publishing, whatever is wrong with 
     for (terms, expected) in flawed_terms {
       published = post_tender(division, terms)
       expect refusal(published) == expected
-      expect try_terms(division, terms, "[]").body == published.body
-      for (closures, _) in flawed_closures() {
+      expect try_terms(division, terms, no_closures).body == published.body
+      for (closures, _) in flawed_closures {
         expect try_terms(division, terms, closures).body == published.body
       }
     }
@@ -1071,7 +938,7 @@ test "a window runs no further than the day on which the last train leaves" {
       (Terms { ..samples.terms_until(2881), timetable: [] }, true),
     ] {
       published = post_tender(division, terms)
-      tried = try_terms(division, terms, "[]")
+      tried = try_terms(division, terms, no_closures)
       if is_accepted {
         expect published.status() == 201 and tried.status() == 200
       } else {
@@ -1094,7 +961,7 @@ test "terms with another flaw are refused for that, and not for their window" {
     for (flawed, expected) in flawed_terms {
       terms = Terms { ..flawed, window: Window { from: 0, until: 2880 } }
       expect refusal(post_tender(division, terms)) == expected
-      expect refusal(try_terms(division, terms, "[]")) == expected
+      expect refusal(try_terms(division, terms, no_closures)) == expected
     }
   })
 }
@@ -1114,15 +981,13 @@ fn publish_long_window() {
   }
 }
 
-const on_the_second_day = [closed("AB1", 1860, 1980)]
-
 test "a tender that was published with a longer window is still bid on, ranked and billed" {
   scenarios.run(main_with_long_window, settings: first_settings, () => {
     (division, tender) = (log_in("division"), "/tenders/long")
     expect bid(contractor(division, "ann"), tender, 900, on_the_second_day).status() == 200
     close(division, tender)
     expect ranked_names(division, tender) == "ann"
-    expect placing(priced_trial(division, tender, 800, on_the_second_day)) == "800.00 1"
+    expect placing(trial(division, tender, on_the_second_day, price: 800)) == "800.00 1"
     expect report(division, tender, on_the_second_day).json_at("total") == "0.00"
   })
 }
@@ -1130,33 +995,16 @@ test "a tender that was published with a longer window is still bid on, ranked a
 test "a trial or a report may close a track after the timetable's last day" {
   with_server(() => {
     division = log_in("division")
-    tender = sample_won_with(division, at_night)
+    tender = ranked_tender(division, [offer("ann", 900, at_night)])
     expect trial(division, tender, on_the_second_day).status() == 200
-    expect try_terms(division, samples.terms(), json.encode(on_the_second_day)).status() == 200
+    expect try_terms(division, samples.terms(), on_the_second_day).status() == 200
     expect report(division, tender, on_the_second_day).json_at("total") == "1200.00"
   })
 }
 
-fn priced_trial(client: TestClient, tender: Str, price: Money, closures: [Closure]) -> Reply {
-  client.post(
-    "{tender}/trial",
-    json.object().put("price", price).put("closures", closures).finish(),
-  )
-}
-
-// The tender that README.md runs, once it's ranked. Bo wins with 10,000.00, and Ann is second with
-// 10,043.50. Returns the tender, Ann and Bo.
-fn readme_tender(division: TestClient) -> (Text, TestClient, TestClient) {
-  (tender, ann, bo) = (publish(division), contractor(division, "ann"), contractor(division, "bo"))
-  expect bid(ann, tender, 9900, in_the_peak).status() == 200
-  expect bid(bo, tender, 10_000, at_night).status() == 200
-  close(division, tender)
-  (tender, ann, bo)
-}
-
 test "a price adds a total and a rank to a trial's reply, and changes nothing else in it" {
   with_server(() => {
-    (tender, ann, _) = readme_tender(log_in("division"))
+    (tender, ann) = (ranked_tender(log_in("division"), readme_offers), log_in("ann"))
     plain = trial(ann, tender, at_night)
     shown = `{"disruption":` + no_disruption + `,"tracks":` + plain.json_at("tracks")
     expect plain.body == shown + "}"
@@ -1168,18 +1016,15 @@ test "a price adds a total and a rank to a trial's reply, and changes nothing el
     ]
 
     for (price, added) in cases {
-      expect priced_trial(ann, tender, price, at_night).body == shown + added
+      expect trial(ann, tender, at_night, price: price).body == shown + added
     }
   })
 }
 
-// Returns a trial's total and rank.
-fn placing(tried: Reply) -> Text { "{tried.json_at("total")} {tried.json_at("rank")}" }
-
 test "everyone's trial is placed by total, then by disruption, and then behind the bid" {
   with_server(() => {
     division = log_in("division")
-    (tender, ann, bo) = readme_tender(division)
+    (tender, ann, bo) = (ranked_tender(division, readme_offers), log_in("ann"), log_in("bo"))
     (never_approved, before) = (sign_up("cy"), ann.get("{tender}/ranking"))
     cases: List<(List<Closure>, Money, Text)> = [
       (in_the_peak, 9856.49, "9999.99 1"),
@@ -1191,10 +1036,10 @@ test "everyone's trial is placed by total, then by disruption, and then behind t
     ]
 
     for (plan, price, expected) in cases {
-      tried = priced_trial(ann, tender, price, plan)
+      tried = trial(ann, tender, plan, price: price)
       expect placing(tried) == expected
       for other in [bo, division, never_approved] {
-        expect priced_trial(other, tender, price, plan).body == tried.body
+        expect trial(other, tender, plan, price: price).body == tried.body
       }
     }
 
@@ -1210,7 +1055,7 @@ fn closures_numbering(count: Size) -> List<Closure> {
 
 test "closures that wouldn't pass as a plan get a total and no place" {
   with_server(() => {
-    (tender, ann, _) = readme_tender(log_in("division"))
+    (tender, ann) = (ranked_tender(log_in("division"), readme_offers), log_in("ann"))
     before = (ann.get("{tender}/ranking").body, ann.get("{tender}/bid").body)
     not_plans: List<List<Closure>> = [
       [closed("AB1", 0, 119)],
@@ -1221,7 +1066,7 @@ test "closures that wouldn't pass as a plan get a total and no place" {
     ]
 
     for closures in not_plans {
-      tried = priced_trial(ann, tender, 1, closures)
+      tried = trial(ann, tender, closures, price: 1)
       expect tried.status() == 200 and placing(tried) == "1.00 null"
     }
 
@@ -1232,9 +1077,9 @@ test "closures that wouldn't pass as a plan get a total and no place" {
 test "a trial has a place with 1,000 closures, and none with more" {
   with_server(() => {
     division = log_in("division")
-    tender = tender_won_with(division, at_night)
+    tender = ranked_tender(division, [offer("ann", 900, at_night)], samples.terms_for_a_year())
     for (count, expected) in [(1000, "1.00 1"), (1001, "1.00 null"), (2000, "1.00 null")] {
-      expect placing(priced_trial(division, tender, 1, closures_numbering(count))) == expected
+      expect placing(trial(division, tender, closures_numbering(count), price: 1)) == expected
     }
   })
 }
@@ -1242,10 +1087,10 @@ test "a trial has a place with 1,000 closures, and none with more" {
 test "a trial is first on a tender that drew no bids, whatever was bid on another" {
   with_server(() => {
     division = log_in("division")
-    (empty, (_, ann, _)) = (publish(division), readme_tender(division))
+    (empty, _, ann) = (publish(division), ranked_tender(division, readme_offers), log_in("ann"))
     wait_for_ranking(ann, empty)
-    expect placing(priced_trial(ann, empty, 0, in_the_peak)) == "143.50 1"
-    expect placing(priced_trial(ann, empty, 20_000, in_the_peak)) == "20143.50 1"
+    expect placing(trial(ann, empty, in_the_peak, price: 0)) == "143.50 1"
+    expect placing(trial(ann, empty, in_the_peak, price: 20_000)) == "20143.50 1"
   })
 }
 
@@ -1253,18 +1098,18 @@ test "a trial has no place while bidding is open, or once the tender is canceled
   with_server(() => {
     division = log_in("division")
     (ann, tender, other) = (contractor(division, "ann"), publish(division), publish(division))
-    expect placing(priced_trial(ann, tender, 800, in_the_peak)) == "943.50 null"
+    expect placing(trial(ann, tender, in_the_peak, price: 800)) == "943.50 null"
     expect ann.get("{tender}/bid").status() == 404
 
     sealed = bid(ann, tender, 900, at_night)
     for client in [ann, division] {
-      expect placing(priced_trial(client, tender, 800, in_the_peak)) == "943.50 null"
+      expect placing(trial(client, tender, in_the_peak, price: 800)) == "943.50 null"
     }
 
     expect ann.get("{tender}/bid").body == sealed.body
     expect division.post("{tender}/cancel", "").status() == 204
     close(division, other)
-    expect placing(priced_trial(ann, tender, 800, in_the_peak)) == "943.50 null"
+    expect placing(trial(ann, tender, in_the_peak, price: 800)) == "943.50 null"
   })
 }
 
@@ -1272,17 +1117,17 @@ test "a trial that races the closing is placed among all the bids, or not at all
   set_time_limit(2m)
   with_server(() => {
     division = log_in("division")
-    (tender, clients) = tender_with_bids(division)
+    (tender, clients) = three_way_tender(division)
     plan = at_night[..] + [closed("AB2", 600, 601)]
     move_clock(1h)
     replies = simulate(only: [], () => tasks.map_index(3, i => {
       wait(1ms * Sim.below(1000))
-      priced_trial(clients[i], tender, 20_000, plan)
+      trial(clients[i], tender, plan, price: 20_000)
     }))
 
     for reply in replies { expect reply.json_at("rank") is "null" | "4" }
     wait_for_ranking(division, tender)
-    expect priced_trial(division, tender, 20_000, plan).json_at("rank") == "4"
+    expect trial(division, tender, plan, price: 20_000).json_at("rank") == "4"
   })
 }
 
@@ -1290,7 +1135,7 @@ test "a trial's total counts its delays and its cancellations" {
   with_server(() => {
     division = log_in("division")
     blocked = [closed("AB1", 0, 511), closed("AB2", 0, 511)]
-    tried = priced_trial(division, publish(division), 1_000_000_000_000, blocked)
+    tried = trial(division, publish(division), blocked, price: 1_000_000_000_000)
     expect tried.json_at("disruption.delays.0.charge") == "533.00"
     expect tried.json_at("disruption.cancellations.0.charge") == "5000.00"
     expect tried.json_at("total") == "1000000005533.00"
@@ -1329,15 +1174,15 @@ test "a trial reads a price as a bid does" {
 test "a price changes no refusal of a trial, and can't be sent with terms" {
   with_server(() => {
     division = log_in("division")
-    (tender, ann, _) = readme_tender(division)
-    for (closures, expected) in flawed_closures() {
-      refused = ann.post("{tender}/trial", body_with_price("1", closures))
+    (tender, ann) = (ranked_tender(division, readme_offers), log_in("ann"))
+    for (closures, expected) in flawed_closures {
+      refused = trial(ann, tender, closures, price: 1)
       expect refusal(refused) == expected
-      expect refused.body == ann.post("{tender}/trial", `{"closures":` + closures + "}").body
+      expect refused.body == trial(ann, tender, closures).body
     }
 
-    expect priced_trial(anonymous(), tender, 1, at_night).status() == 401
-    expect priced_trial(ann, "/tenders/unknown", 1, at_night).status() == 404
+    expect trial(anonymous(), tender, at_night, price: 1).status() == 401
+    expect trial(ann, "/tenders/unknown", at_night, price: 1).status() == 404
     with_terms = json.object().put("terms", samples.terms()).put("closures", at_night)
     expect refusal(division.post("/trial", with_terms.put("price", 1).finish())) == "400 price"
   })
@@ -1406,7 +1251,7 @@ test "tenders on one line are each judged and billed alone, though together they
 test "a tender can be canceled until closing, and its bids are then never opened" {
   with_server(() => {
     division = log_in("division")
-    ((tender, clients), other) = (tender_with_bids(division), publish(division))
+    ((tender, clients), other) = (three_way_tender(division), publish(division))
     expect clients[0].post("{tender}/cancel", "").status() == 403
     expect division.post("{tender}/cancel", "").status() == 204
     expect bid(clients[0], tender, 900, at_night).status() == 409
@@ -1437,7 +1282,7 @@ table Plan  | from: Int | until: Int | disruption: Money {
   too_short | 0         | 119        | 0
 }
 
-data Offer { lot: Lot, firm: Firm, plan: Plan, price: Money }
+data Standing { lot: Lot, firm: Firm, plan: Plan, price: Money }
 
 test "the ranking has each contractor's last good bid, whatever came before" (steps: Steps) {
   set_time_limit(2m)
@@ -1445,7 +1290,7 @@ test "the ranking has each contractor's last good bid, whatever came before" (st
     division = log_in("division")
     (lots, clients) =
       ([publish(division), publish(division)], Firm.all.map(it => contractor(division, it.name)))
-    var offers = List<Offer>(), is_approved = [true; 3]  // The oldest offer is first.
+    var offers = List<Standing>(), is_approved = [true; 3]  // The oldest offer is first.
     for step in steps {
       wait(1s)
       match step {
@@ -1464,7 +1309,7 @@ test "the ranking has each contractor's last good bid, whatever came before" (st
             == status
           if status == 200 {
             offers.retain(it => (it.lot, it.firm) != (lot, firm))
-            offers.push(Offer { lot, firm, plan, price })
+            offers.push(Standing { lot, firm, plan, price })
           }
         }
         :withdraw(lot, firm) => {
@@ -1492,16 +1337,15 @@ test "the ranking has each contractor's last good bid, whatever came before" (st
   })
 }
 
-fn expect_ranking(client: TestClient, tender: Str, offers: [Offer]) {
+fn expect_ranking(client: TestClient, tender: Str, offers: [Standing]) {
   best_first = offers.sorted_by(it => (it.price + it.plan.disruption, it.plan.disruption))
   expect ranked_names(client, tender) == best_first.map(it => it.firm.name).join(" ")
-  for at, offer in best_first {
+  for at, it in best_first {
     shown = client.get("{tender}/ranking/{at + 1}")
-    expect shown.text_at("contractor") == offer.firm.name
-    expect shown.json_at("price") == "{offer.price}"
-    expect shown.json_at("closures")
-      == json.encode([closed("AB1", offer.plan.from, offer.plan.until)])
-    expect shown.json_at("total") == "{offer.price + offer.plan.disruption}"
+    expect shown.text_at("contractor") == it.firm.name
+    expect shown.json_at("price") == "{it.price}"
+    expect shown.json_at("closures") == json.encode([closed("AB1", it.plan.from, it.plan.until)])
+    expect shown.json_at("total") == "{it.price + it.plan.disruption}"
   }
 }
 
@@ -1647,20 +1491,6 @@ test "whatever fails after an upgrade, no bid keeps the earlier build's charge" 
   })
 }
 
-fn try_login(name: Str, password: Str) -> Reply {
-  anonymous().post("/login", json.object().put("name", name).put("password", password).finish())
-}
-
-fn change_password(client: TestClient, was: Str, password: Str) -> Reply {
-  client.post(
-    "/password",
-    json.object().put("old_password", was).put("new_password", password).finish(),
-  )
-}
-
-// Returns 200 for a client whose session works, and otherwise 401.
-fn session_status(client: TestClient) -> Int { client.get("/tenders").status() }
-
 fn restart_as(division: Str) {
   start(["DIVISION_NAME={division}", "DIVISION_PASSWORD={division} password"])
 }
@@ -1720,7 +1550,7 @@ test "a new password needs a session, and is checked as on joining" {
 test "a new division's name shuts out the old division for good, and no other name does" {
   with_server(() => {
     division = log_in("division")
-    (billed, ann, _) = readme_tender(division)
+    (billed, ann) = (ranked_tender(division, readme_offers), log_in("ann"))
     bill = report(division, billed, in_the_peak)
     open = publish(division, closes_at: from_now(24h))
     sealed = bid(ann, open, 900, at_night)
@@ -1920,10 +1750,10 @@ fn set_up_customer(name: Str) -> Customer {
   open = publish(division, terms_with_every_field(), closes_at: from_now(24h))
   for tender in [won, open] { expect bid(client, tender, 900, at_night).status() == 200 }
   _ = trial(client, open, at_night)
-  _ = priced_trial(client, open, 900, at_night)
-  _ = try_terms(division, terms_with_every_field(), json.encode(at_night))
+  _ = trial(client, open, at_night, price: 900)
+  _ = try_terms(division, terms_with_every_field(), at_night)
   wait_for_ranking(client, won)
-  _ = priced_trial(client, won, 900, at_night)
+  _ = trial(client, won, at_night, price: 900)
   expect report(division, won, in_the_peak).status() == 200
 
   Customer {

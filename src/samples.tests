@@ -15,6 +15,14 @@ pub fn closed(track: Name, from: ClosureTime, until: ClosureTime) -> Closure {
   Closure { track, from, until }
 }
 
+// Each of these does the sample's work.
+pub const at_night = [closed("AB1", 0, 120)]
+pub const in_the_peak = [closed("AB1", 420, 540)]  // This holds L2 for 7 minutes, for 143.50.
+pub const on_the_second_day = [closed("AB1", 1860, 1980)]  // This is after the sample's window.
+
+pub const no_closures: List<Closure> = []
+pub const no_disruption = `{"delays":[],"cancellations":[],"charge":0.00}`
+
 pub fn leg(departs: Minute, arrives: Minute) -> Leg { Leg { departs, arrives } }
 
 pub fn ash_to_birch(name: Name, class: Name, departs: Minute, arrives: Minute) -> Train {
@@ -68,6 +76,10 @@ pub fn terms_with_slow_local(express_priority: Priority? = none) -> Terms {
   sample.charges["express"].priority = express_priority
   sample
 }
+
+// What the slow local costs if it's held until X1 has gone.
+pub const l2_held_for_x1 =
+  `{"delays":[{"train":"L2","minutes":13,"charge":266.50}],"cancellations":[],"charge":266.50}`
 
 // With AB1 closed, L2 takes AB2 at 479 and holds up X1. It leaves Cedar at 400, so closing Birch -
 // Cedar then cancels it, and doesn't touch X1.
