@@ -2,7 +2,7 @@
 // which starts at 09:00 on 2027-03-01. Each other file in this folder has one subject's scenes.
 import json { Json }
 import server/scenarios {
-  Reply, TestClient, anonymous, as_user, becomes_true, checkpoint, move_clock,
+  Reply, TestClient, anonymous, as_user, becomes_true, checkpoint, move_clock, start,
 }
 import ../main
 import ../money { Money }
@@ -47,6 +47,10 @@ pub fn change_password(client: TestClient, was: Str, password: Str) -> Reply {
     "/password",
     json.object().put("old_password", was).put("new_password", password).finish(),
   )
+}
+
+pub fn restart_as(division: Str) {
+  start(["DIVISION_NAME={division}", "DIVISION_PASSWORD={division} password"])
 }
 
 // Returns 200 for a client whose session works, and otherwise 401.
