@@ -1,7 +1,9 @@
 // Joining, sessions, and the division's approval of contractors.
 import server/scenarios { anonymous, as_user }
 import ../samples { at_night }
-import ./steps { bid, join_as, log_in, publish, restart_as, session_status, sign_up, with_server }
+import ./steps {
+  bid, contractor, join_as, log_in, publish, restart_as, session_status, sign_up, with_server,
+}
 
 with scenarios
 
@@ -30,6 +32,15 @@ test "a firm can join under its own name" {
   })
 }
 
+test "logging out ends just that session, and the health check needs none" {
+  with_server(() => {
+    (first, second) = (sign_up("ann"), log_in("ann"))
+    expect second.post("/logout", "").status() == 204
+    expect session_status(second) == 401 and session_status(first) == 200
+    expect anonymous().get("/healthz").status() == 200
+  })
+}
+
 test "the division approves contractors and revokes its approval" {
   with_server(() => {
     (division, ann) = (log_in("division"), sign_up("ann"))
@@ -40,6 +51,17 @@ test "the division approves contractors and revokes its approval" {
     expect division.get("/contractors").json_at("contractors") == `["ann"]`
     expect division.delete("/contractors/ann").status() == 204
     expect division.get("/contractors").json_at("contractors") == "[]"
+  })
+}
+
+test "approving and revoking can be repeated, and the contractors are listed by name" {
+  with_server(() => {
+    division = log_in("division")
+    for name in ["cy", "ann", "bo"] { _ = contractor(division, name) }
+    expect division.put("/contractors/ann", "").status() == 204
+    for _ in 0..2 { expect division.delete("/contractors/bo").status() == 204 }
+    expect division.delete("/contractors/nobody").status() == 404
+    expect division.get("/contractors").json_at("contractors") == `["ann","cy"]`
   })
 }
 

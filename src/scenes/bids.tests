@@ -6,8 +6,8 @@ import server/scenarios { move_clock, wait }
 import ../plans { Closure }
 import ../samples { at_night, closed, in_the_peak }
 import ./steps {
-  bid, close, contractor, log_in, publish, ranked_names, report, sign_up, three_way_tender, trial,
-  wait_for_ranking, with_server,
+  bid, close, contractor, log_in, publish, ranked_names, refusal_code, report, sign_up,
+  three_way_tender, trial, wait_for_ranking, with_server,
 }
 
 with scenarios
@@ -65,6 +65,16 @@ test "a plan is refused if it's outside the window, off the line or offers a min
     }
 
     expect bid(ann, tender, 800, [closed("AB1", 1380, 1440), closed("AB1", 0, 60)]).status() == 200
+  })
+}
+
+test "closures that touch count separately toward the shortest closure" {
+  with_server(() => {
+    division = log_in("division")
+    (ann, tender) = (contractor(division, "ann"), publish(division))
+    expect refusal_code(bid(ann, tender, 900, [closed("AB1", 0, 30), closed("AB1", 30, 120)]))
+      == "422 omits_work"
+    expect bid(ann, tender, 900, [closed("AB1", 0, 60), closed("AB1", 60, 120)]).status() == 200
   })
 }
 

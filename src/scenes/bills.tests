@@ -2,7 +2,7 @@
 import json
 import server/scenarios { move_clock, wait }
 import ../plans { Closure, overlap }
-import ../samples { at_night, closed, in_the_peak, no_disruption }
+import ../samples { at_night, closed, in_the_peak, no_closures, no_disruption }
 import ../terms { Name }
 import ./steps {
   amounts, bid, close, contractor, log_in, offer, publish, ranked_names, ranked_tender, report,
@@ -38,6 +38,22 @@ test "the winner is billed for its overruns, and a new report replaces the bill"
     expect report(division, tender, at_night).json_at("total") == "0.00"
     expect bo.get("{tender}/bill").json_at("total") == "0.00"
     expect bo.get("{tender}/ranking").body == three_way_ranking
+  })
+}
+
+test "one closure can overrun before, between and after the planned ones, and a report may be empty" {
+  with_server(() => {
+    division = log_in("division")
+    plan = [closed("AB1", 0, 60), closed("AB1", 100, 160)]
+    tender = ranked_tender(division, [offer("ann", 900, plan)])
+    bill = report(division, tender, [closed("AB1", -10, 200)])
+    expect bill.json_at("overruns")
+      == json.encode([closed("AB1", -10, 0), closed("AB1", 60, 100), closed("AB1", 160, 200)])
+    expect amounts(bill) == "900.00 + 0.00 = 900.00"
+
+    expect report(division, tender, no_closures).status() == 200
+    replaced = division.get("{tender}/bill")
+    expect replaced.json_at("overruns") == "[]" and amounts(replaced) == "0.00 + 0.00 = 0.00"
   })
 }
 

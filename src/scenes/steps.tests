@@ -17,6 +17,9 @@ pub fn with_server(scene: fn()) { scenarios.run(main.main, settings: first_setti
 // Returns a refusal's status and field.
 pub fn refusal(reply: Reply) -> Text { "{reply.status()} {reply.text_at("field")}" }
 
+// Returns a refusal's status and code.
+pub fn refusal_code(reply: Reply) -> Text { "{reply.status()} {reply.text_at("error")}" }
+
 // Accounts
 
 pub fn join_as(name: Str, password: Str = "a long password") -> Reply {
@@ -62,8 +65,13 @@ const ten_o_clock = "2027-03-01T10:00:00Z"
 
 pub fn from_now(delay: Duration) -> Text { "{Moment.from_ms(checkpoint().at) + delay}" }
 
-pub fn post_tender<T: Json>(client: TestClient, terms: T, closes_at: Str = ten_o_clock) -> Reply {
-  tender = json.object().put("title", "New rails").put("closes_at", closes_at).put("terms", terms)
+pub fn post_tender<T: Json>(
+  client: TestClient,
+  terms: T,
+  closes_at: Str = ten_o_clock,
+  title: Str = "New rails",
+) -> Reply {
+  tender = json.object().put("title", title).put("closes_at", closes_at).put("terms", terms)
   client.post("/tenders", tender.finish())
 }
 

@@ -4,8 +4,8 @@ import server/scenarios { anonymous, kill, start }
 import ../samples { ash_to_birch, at_night, no_closures }
 import ../terms { Terms, Window }
 import ./steps {
-  bid, close, log_in, post_tender, publish, refusal, sign_up, three_way_tender, try_terms,
-  with_server,
+  bid, close, contractor, from_now, log_in, post_tender, publish, refusal, refusal_code, report,
+  sign_up, three_way_tender, try_terms, with_server,
 }
 
 with scenarios
@@ -36,6 +36,17 @@ test "a flawed tender is refused, and the reply says where" {
     }
 
     expect division.get("/tenders").int_at("tenders.size") == 0
+  })
+}
+
+test "a title has 1 to 200 letters, however many bytes they take" {
+  with_server(() => {
+    (division, longest) = (log_in("division"), "é".repeat(200))
+    accepted = post_tender(division, samples.terms(), title: longest)
+    expect accepted.status() == 201 and accepted.text_at("title") == longest
+    for title in ["", longest + "é"] {
+      expect refusal(post_tender(division, samples.terms(), title: title)) == "400 title"
+    }
   })
 }
 
@@ -152,6 +163,15 @@ test "terms with another flaw are refused for that, and not for their window" {
   })
 }
 
+test "a window that's too long is reported before a closing time that has passed" {
+  with_server(() => {
+    (division, passed) = (log_in("division"), from_now(-1h))
+    expect refusal(post_tender(division, samples.terms(), passed)) == "422 closes_at"
+    expect refusal(post_tender(division, samples.terms_until(2880), passed))
+      == "422 terms.window.until"
+  })
+}
+
 test "contractors can read what was published, newest first, even after a crash" {
   with_server(() => {
     (division, ann) = (log_in("division"), sign_up("ann"))
@@ -170,6 +190,23 @@ test "contractors can read what was published, newest first, even after a crash"
   })
 }
 
+test "the list of tenders has 1 to 200 on a page, and no next page after the last" {
+  with_server(() => {
+    division = log_in("division")
+    expect division.get("/tenders").body == `{"tenders":[],"next":null}`
+
+    for _ in 0..3 { _ = publish(division) }
+    expect division.get("/tenders?limit=3").json_at("next") == "null"
+    for (limit, size) in [(1, 1), (3, 3), (200, 3)] {
+      expect division.get("/tenders?limit={limit}").int_at("tenders.size") == size
+    }
+
+    for limit in [0, 201] {
+      expect refusal(division.get("/tenders?limit={limit}")) == "400 limit"
+    }
+  })
+}
+
 test "a tender can be canceled until closing, and its bids are then never opened" {
   with_server(() => {
     division = log_in("division")
@@ -182,5 +219,20 @@ test "a tender can be canceled until closing, and its bids are then never opened
     expect division.post("{other}/cancel", "").status() == 409
     expect division.get(tender).text_at("stage") == "canceled"
     expect division.get("{tender}/ranking/1").status() == 409
+  })
+}
+
+test "a canceled tender takes no more changes, and only a bid's contractor still reads it" {
+  with_server(() => {
+    division = log_in("division")
+    (ann, tender) = (contractor(division, "ann"), publish(division))
+    sealed = bid(ann, tender, 900, at_night)
+    expect sealed.status() == 200 and division.post("{tender}/cancel", "").status() == 204
+
+    expect refusal_code(division.post("{tender}/cancel", "")) == "409 closed"
+    expect refusal_code(ann.delete("{tender}/bid")) == "409 closed"
+    expect ann.get("{tender}/bid").body == sealed.body
+    expect division.get("{tender}/bid").status() == 404
+    expect refusal_code(report(division, tender, at_night)) == "409 not_ranked"
   })
 }
