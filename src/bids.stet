@@ -5,13 +5,14 @@ import server/http { Request, Response, SignedIn }
 import server/private_rows { Private }
 import server/verbs { Verbs }
 import ./access
+import ./limits { max_closures_bytes }
 import ./money { Money, Price }
 import ./plans { Closures }
 import ./state { Bid, database, State }
 
 pub fn add_routes(edit router: http.Router<Text>) {
   router.with(
-    http.Options { max_body: 1 << 20 },
+    http.Options { max_body: max_closures_bytes },
     group => group.write("PUT /tenders/:id/bid", seal),
   )
   router.read("GET /tenders/:id/bid", show)

@@ -6,6 +6,7 @@ import server/private_rows { Private }
 import server/verbs { Verbs }
 import ./access
 import ./disruption { Disruption }
+import ./limits { cpu_to_run_trains, max_closures_bytes }
 import ./money { Money }
 import ./overruns { Bill, bill_for }
 import ./plans { ActualClosures, Closure }
@@ -13,7 +14,7 @@ import ./ranking { Score }
 import ./state { database, Report, State }
 
 pub fn add_routes(edit router: http.Router<Text>) {
-  router.with(http.Options { max_body: 1 << 20, cpu: 2s }, group => {
+  router.with(http.Options { max_body: max_closures_bytes, cpu: cpu_to_run_trains }, group => {
     group.write("PUT /tenders/:id/actual", report_closures)
   })
 

@@ -5,13 +5,12 @@ import server/http { Created, Reply, Request, Response, SignedIn, Staff }
 import server/saved_state
 import server/verbs { Verbs }
 import ./disruption
+import ./limits { cpu_to_run_trains, max_tender_bytes }
 import ./state { database, State, Tender, Title }
 import ./terms { flaw, Terms }
 
-pub const max_tender_bytes = 16 << 20
-
 pub fn add_routes(edit router: http.Router<Text>) {
-  router.with(http.Options { max_body: max_tender_bytes, cpu: 2s }, group => {
+  router.with(http.Options { max_body: max_tender_bytes, cpu: cpu_to_run_trains }, group => {
     // allow(mass-assignment): the division sets every field of its terms.
     group.write("POST /tenders", publish)
   })

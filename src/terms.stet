@@ -6,13 +6,13 @@ import json { Json }
 import ./money { PerMinute, PerTrain }
 
 const day = 24 * 60
-pub const year = 366 * 24 * 60
+pub const year = 366 * day
 
 // Every time in a timetable or a plan counts minutes from the terms' `starts_at`, for up to a year.
 pub type Minute = Int where 0 <= it <= year
 pub type Length = Int where 1 <= it <= year
 pub type Headway = Int where 1 <= it <= 60
-pub type Wait = Int where 0 <= it <= 24 * 60
+pub type Wait = Int where 0 <= it <= day
 pub type Priority = Int where 0 <= it <= 9
 
 pub type Name = Text where 1 <= it.size <= 64

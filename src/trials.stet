@@ -5,23 +5,23 @@ import json { Json, RawJson }
 import server/http { Later, Request, SignedIn, Staff }
 import server/verbs { Verbs }
 import ./disruption { Disruption }
+import ./limits { cpu_to_run_trains, max_closures_bytes, max_tender_bytes }
 import ./money { Money, Price }
 import ./plans { ActualClosures }
 import ./ranking { place_among, Score }
 import ./running { run_trains }
 import ./state { database, State }
-import ./tenders { check_terms, max_tender_bytes }
+import ./tenders { check_terms }
 import ./terms { max_closures, Terms }
 import ./track { Passage }
 
-const max_trial_bytes = 1 << 20
-
 pub fn add_routes(edit router: http.Router<Text>) {
-  router.with(http.Options { max_body: max_trial_bytes, cpu: 2s }, group => {
+  router.with(http.Options { max_body: max_closures_bytes, cpu: cpu_to_run_trains }, group => {
     group.read("POST /tenders/:id/trial", try_closures)
   })
 
-  router.with(http.Options { max_body: max_tender_bytes + max_trial_bytes, cpu: 2s }, group => {
+  max_body = max_tender_bytes + max_closures_bytes
+  router.with(http.Options { max_body, cpu: cpu_to_run_trains }, group => {
     // allow(mass-assignment): the division sets every field of its terms, and none is saved.
     group.read("POST /trial", try_terms)
   })
