@@ -4,7 +4,7 @@ import server/store
 import ./money { Money }
 import ./plans { Closure }
 import ./running { Outcome, run_trains }
-import ./terms { flaw, Name, Rate, Terms, Wait }
+import ./terms { Name, Rate, Terms, Wait }
 
 pub data Delay { train: Name, minutes: Wait, charge: Money }
 pub data Cancellation { train: Name, at: Name, charge: Money }
@@ -109,15 +109,5 @@ pub proof fn no_delay_costs_more_than_canceling(terms: Terms, closures: [Closure
     terms.charges.get(terms.timetable[number].class) is some(rate)
       and late <= (rate.longest_wait else terms.longest_wait)
       and owed_for(terms, number, :arrived(late)) <= rate.cancellation
-  }
-}
-
-// Fails unless every train is on time with nothing closed, since a contractor would otherwise pay
-// for the timetable's own conflicts.
-pub fn check_runs_on_time(terms: Terms) {
-  claim succeeds == every outcome in run_trains(terms, []).outcomes { outcome is :arrived(0) }
-
-  if run_trains(terms, []).outcomes.find_where(it => it is not :arrived(0)) is some(at) {
-    fail flaw("timetable[{at}]", "is held up by another train, even with no track closed")
   }
 }

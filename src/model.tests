@@ -1,11 +1,10 @@
 // A slow, plain model of how trains run, which ticks through the minutes and tries every slot. It
 // calls none of the code that it checks.
 import random
-import ./disruption { check_runs_on_time }
 import ./plans { Closure }
 import ./running { Outcome, run_trains }
 import ./samples
-import ./terms { Leg, Name, Priority, Rate, Section, Terms, Train, Wait }
+import ./terms { Job, Leg, Name, Priority, Rate, Section, Terms, Train, Wait }
 
 type Station = Int where 0 <= it <= 3
 type Few = Int where 1 <= it <= 3
@@ -81,6 +80,7 @@ fn World.terms(self) -> Terms {
     charges,
     headway: @headway,
     longest_wait: @longest_wait,
+    work: [Job { track: "0/0", minutes: 1, shortest_closure: 1 }],
   }
 }
 
@@ -240,5 +240,5 @@ fn World.runs_on_time_in_turn(self) -> Bool {
 
 test "with no priorities, acceptance never rests on one train going ahead of another" (seed: u64) {
   world = crowded_world(seed)
-  expect (check_runs_on_time(world.terms()) succeeds) == world.runs_on_time_in_turn()
+  expect (world.terms().check() succeeds) == world.runs_on_time_in_turn()
 }

@@ -1,6 +1,12 @@
 // The terms that a division may publish. Only proofs use this.
 part of terms
 
+pub spec fn Terms.may_be_published(self) -> Bool {
+  @are_sound() and @runs_on_time() and @has_trains_for_window()
+}
+
+// The parts fit together, which is all that proofs about a run need. A tender that an earlier build
+// published has this much, though its window may be too long.
 pub spec fn Terms.are_sound(self) -> Bool {
   @has_sound_line() and @has_sound_charges() and @has_sound_timetable() and @has_sound_work()
 }
@@ -48,9 +54,13 @@ spec fn Terms.has_sound_work(self) -> Bool {
   }
 }
 
-// No plan can close a track on a day after the last on which a train sets out. This isn't part of
-// `are_sound`, since tenders that earlier builds published may lack it.
-pub spec fn Terms.has_trains_for_window(self) -> Bool {
+// With no track closed, every train is on time.
+spec fn Terms.runs_on_time(self) -> Bool {
+  every outcome in run_trains(self, []).outcomes { outcome is :arrived(0) }
+}
+
+// No plan can close a track on a day after the last on which a train sets out.
+spec fn Terms.has_trains_for_window(self) -> Bool {
   last_day = (@window.until - 1) / 1440
   @timetable.is_empty() or any train in @timetable {
     train.legs.first() is some(leg) and leg.departs / 1440 >= last_day

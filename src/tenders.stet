@@ -4,7 +4,6 @@ import json { Json }
 import server/http { Created, Reply, Request, Response, SignedIn, Staff }
 import server/saved_state
 import server/verbs { Verbs }
-import ./disruption
 import ./limits { cpu_to_run_trains, max_tender_bytes }
 import ./state { database, State, Tender, Title }
 import ./terms { flaw, Terms }
@@ -36,26 +35,11 @@ fn view(id: Str, tender: Tender) -> TenderView {
 
 data NewTender is Json { title: Title, closes_at: Moment, terms: Terms }
 
-// Fails with the first reason why these terms can't be published.
-pub fn check_terms(terms: Terms) {
-  claim if succeeds { terms.are_sound() and terms.has_trains_for_window() }
-
-  {
-    terms.check()
-    disruption.check_runs_on_time(terms)
-    terms.check_window()
-  } catch e {
-    fail error.with_field(e, "terms.{error.field_of(e)}")
-  }
-}
-
 fn publish(division: Staff<Text>, request: Request, new: NewTender) -> Response {
   // The check comes before the change, so that no other writer waits for it.
-  claim before saved_state.Database.write(_, _, _, _) {
-    new.terms.are_sound() and new.terms.has_trains_for_window()
-  }
+  claim before saved_state.Database.write(_, _, _, _) { new.terms.may_be_published() }
 
-  request.compute(() => check_terms(new.terms))
+  request.compute(() => new.terms.check())
   if new.closes_at > new.terms.starts_at + 1m * new.terms.window.from {
     fail flaw("closes_at", "must not be after the window opens")
   }

@@ -1,9 +1,10 @@
 // What a division publishes: its line, timetable and charges, and the work that it wants done.
-part sound_terms
+part checking_terms, sound_terms
 
 import error
 import json { Json }
 import ./money { PerMinute, PerTrain }
+import ./running { run_trains }
 
 const day = 24 * 60
 pub const year = 366 * day
@@ -45,7 +46,6 @@ pub data Window { from: Minute, until: Minute } where from < until, "must end af
 pub type Line = List<Section> where 1 <= it.size <= 200
 pub type Timetable = List<Train> where it.size <= 10_000
 
-const max_legs = 100_000
 pub const max_closures = 1_000
 
 pub data Terms {
@@ -129,116 +129,4 @@ pub fn flaw(
   code: error.Sentence = "invalid",
 ) -> error.Error {
   error.with_field(error.new(422, reason, code), field)
-}
-
-// Fails with the first flaw in these terms.
-pub fn Terms.check(self) {
-  claim succeeds == @are_sound()
-
-  @check_line()
-  @check_charges()
-  @check_timetable()
-  @check_work()
-}
-
-fn Terms.check_line(self) {
-  claim succeeds == @has_sound_line()
-
-  var stations = Set.of([@line[0].from]), tracks = Set<Name>()
-  for at, section in @line {
-    invariant every name: Name {
-      stations.has(name) == (name == @line[0].from or any i in 0..at { @line[i].to == name })
-    }
-
-    invariant every name: Name {
-      tracks.has(name) == any i in 0..at { @line[i].tracks.has(name) }
-    }
-
-    invariant every i in 0..at { @is_sound_section(i) }
-
-    if at > 0 and section.from != @line[at - 1].to {
-      fail flaw("line[{at}].from", "must be where the section before it ends")
-    }
-
-    if not stations.add(section.to) { fail flaw("line[{at}].to", "is already on the line") }
-    for k, track in section.tracks {
-      invariant every name: Name {
-        tracks.has(name)
-          == (section.tracks[..k].has(name) or any i in 0..at { @line[i].tracks.has(name) })
-      }
-
-      invariant every j in 0..k { @is_new_track(at, j) }
-
-      if not tracks.add(track) { fail flaw("line[{at}].tracks", "repeats a track's name") }
-    }
-  }
-}
-
-// If a cancellation were the cheaper, a plan would gain by blocking the line for longer.
-fn Terms.check_charges(self) {
-  claim succeeds == @has_sound_charges()
-
-  for class, rate in @charges {
-    if rate.cancellation < rate.per_minute * @longest_wait_at(rate) {
-      fail flaw("charges.{class}.cancellation", "must be at least the charge for the longest wait")
-    }
-  }
-}
-
-fn Terms.check_timetable(self) {
-  claim succeeds == @has_sound_timetable()
-
-  if @timetable.sum(train => train.legs.size) > max_legs {
-    fail flaw("timetable", "has more than {max_legs} legs")
-  }
-
-  var names = Set<Name>()
-  for at, train in @timetable {
-    if not names.add(train.name) { fail flaw("timetable[{at}].name", "is another train's") }
-    if not @charges.has(train.class) { fail flaw("timetable[{at}].class", "has no charges") }
-    if @route(train) is none {
-      fail flaw("timetable[{at}]", "must join two stations, with a leg for each section between")
-    }
-
-    for leg in 1..train.legs.size {
-      if train.legs[leg].departs < train.legs[leg - 1].arrives {
-        fail flaw("timetable[{at}].legs[{leg}]", "departs before the train has arrived")
-      }
-    }
-  }
-}
-
-// A track has at most one job, so that no closure can count toward two.
-fn Terms.check_work(self) {
-  claim succeeds == @has_sound_work()
-
-  if @work.is_empty() { fail flaw("work", "must have a job") }
-  if @work.size > max_closures {
-    fail flaw("work", "has more jobs than a plan may have closures")
-  }
-
-  tracks = @tracks()
-  var worked_on = Set<Name>()
-  for at, job in @work {
-    if not tracks.has(job.track) { fail flaw("work[{at}].track", "isn't on the line") }
-    if not worked_on.add(job.track) { fail flaw("work[{at}].track", "already has a job") }
-    if max(job.minutes, job.shortest_closure) > @window.until - @window.from {
-      fail flaw("work[{at}]", "doesn't fit in the window")
-    }
-  }
-}
-
-// Closures after the timetable's last day would cost nothing, whatever trains really run then.
-pub fn Terms.check_window(self) {
-  claim succeeds == @has_trains_for_window()
-
-  last_day_begins = (@window.until - 1) / day * day
-  has_trains =
-    @timetable.any(train => train.legs.first() is some(leg) and leg.departs >= last_day_begins)
-  if not has_trains and not @timetable.is_empty() {
-    fail flaw(
-      "window.until",
-      "is after the day that the last train leaves, so list each day's runs",
-    )
-  }
 }

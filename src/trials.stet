@@ -11,7 +11,6 @@ import ./plans { ActualClosures }
 import ./ranking { place_among, Score }
 import ./running { run_trains }
 import ./state { database, State }
-import ./tenders { check_terms }
 import ./terms { max_closures, Terms }
 import ./track { Passage }
 
@@ -96,9 +95,9 @@ fn try_terms(
   rest: Later<ClosuresPart>,
   draft: TermsPart,
 ) -> TrialResult {
-  claim before run_trial(terms, _) { terms.are_sound() and terms.has_trains_for_window() }
+  claim before run_trial(terms, _) { terms.may_be_published() }
 
-  request.compute(() => check_terms(draft.terms))
+  request.compute(() => draft.terms.check())
   closures = rest.read().closures
   request.compute(() => run_trial(draft.terms, closures))
 }
