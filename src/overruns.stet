@@ -18,9 +18,9 @@ spec fn is_within(part: Closure, whole: Closure) -> Bool {
   part.track == whole.track and whole.from <= part.from and part.until <= whole.until
 }
 
-spec fn is_unbooked(part: Closure, plan: [Closure]) -> Bool {
-  every booked in plan {
-    booked.track != part.track or booked.until <= part.from or part.until <= booked.from
+spec fn is_clear_of(part: Closure, others: [Closure]) -> Bool {
+  every other in others {
+    other.track != part.track or other.until <= part.from or part.until <= other.from
   }
 }
 
@@ -31,6 +31,30 @@ spec fn covers(closure: Closure, track: Str, minute: Int) -> Bool {
 // How many of the closures have this track closed in this minute.
 spec fn times_closed(closures: [Closure], track: Str, minute: Int) -> Int {
   closures.count(it => covers(it, track, minute))
+}
+
+// The same, but a minute doesn't count if any of `others` has the track closed in it.
+spec fn times_closed_outside(
+  closures: [Closure],
+  others: [Closure],
+  track: Str,
+  minute: Int,
+) -> Int {
+  if times_closed(others, track, minute) > 0 { 0 } else { times_closed(closures, track, minute) }
+}
+
+// Whether `parts` is what's left of `closures` once `others` are cut out. Each part comes from one
+// closure, and no minute is lost or added.
+spec fn are_parts_outside(parts: [Closure], closures: [Closure], others: [Closure]) -> Bool {
+  are_cut_out = every part in parts {
+    is_clear_of(part, others) and any closure in closures { is_within(part, closure) }
+  }
+
+  are_cut_out and every track: Text {
+    every minute: Int {
+      times_closed(parts, track, minute) == times_closed_outside(closures, others, track, minute)
+    }
+  }
 }
 
 // Whether each track was closed for just the planned minutes, however they're split into closures.
@@ -44,46 +68,23 @@ spec fn keeps_to(plan: [Closure], actual: [Closure]) -> Bool {
 
 // Bills a winner whose `plan` was judged to cause `planned`, and who really closed `actual`.
 pub fn bill_for(terms: Terms, plan: [Closure], planned: Disruption, actual: [Closure]) -> Bill {
-  // No minute is billed that the plan booked, or that wasn't reported.
-  claim every overrun in result.overruns {
-    is_unbooked(overrun, plan) and any closure in actual { is_within(overrun, closure) }
-  }
-
-  // Every other minute is billed as often as it was reported, which `check_closures` limits to
-  // once.
-  claim every track: Text {
-    every minute: Int {
-      times_closed(result.overruns, track, minute)
-        == if times_closed(plan, track, minute) > 0 {
-          0
-        } else {
-          times_closed(actual, track, minute)
-        }
-    }
-  }
+  // The overruns are the reported minutes that weren't planned. `check_closures` lets no minute be
+  // reported twice, so each is charged once.
+  claim are_parts_outside(result.overruns, actual, plan)
+  claim result.fee == terms.overrun_fee * result.overruns.sum(it => it.until - it.from)
 
   // The bill lists what the reported closures do to the trains, whatever the plan was.
   claim result.disruption == Disruption.of(terms, running.run_trains(terms, actual).outcomes)
 
-  claim result.fee == terms.overrun_fee * result.overruns.sum(it => it.until - it.from)
+  // A winner that keeps to its plan pays nothing. Any other pays the fee, and for what the trains
+  // suffered beyond what it was ranked on.
   claim result.extra_disruption
     == if keeps_to(plan, actual) { 0 } else { max(result.disruption.charge - planned.charge, 0) }
+  claim result.total()
+    == if keeps_to(plan, actual) { 0 } else { result.fee + result.extra_disruption }
 
-  claim if not keeps_to(plan, actual) {
-    result.total() == result.fee + max(result.disruption.charge - planned.charge, 0)
-  }
-
-  // A winner that strays from its plan answers for all that the trains suffer, in its ranking or
-  // on its bill.
-  claim keeps_to(plan, actual) or planned.charge + result.total() >= result.disruption.charge
-
-  // A saving never reduces the fee, and nobody pays for more than the trains suffered.
-  claim result.total() >= result.fee
-  claim if planned.charge >= 0 { result.total() <= result.fee + result.disruption.charge }
-
-  // The division never pays, and nor does a winner that closes just what it planned.
+  // Whatever the rule above, the division never pays.
   claim result.total() >= 0
-  claim if keeps_to(plan, actual) { result.total() == 0 }
 
   overruns = parts_outside(actual, plan)
   disruption = Disruption.caused_by(terms, actual)
@@ -98,67 +99,35 @@ pub fn bill_for(terms: Terms, plan: [Closure], planned: Disruption, actual: [Clo
 
 // The parts of `closures` in which none of `others` has the same track closed.
 fn parts_outside(closures: [Closure], others: [Closure]) -> List<Closure> {
-  claim every part in result {
-    is_unbooked(part, others) and any closure in closures { is_within(part, closure) }
-  }
-
-  claim every track: Text {
-    every minute: Int {
-      times_closed(result, track, minute)
-        == if times_closed(others, track, minute) > 0 {
-          0
-        } else {
-          times_closed(closures, track, minute)
-        }
-    }
-  }
-
+  claim are_parts_outside(result, closures, others)
   claim result.is_empty() == every track: Text {
-    every minute: Int {
-      times_closed(closures, track, minute) == 0 or times_closed(others, track, minute) > 0
-    }
+    every minute: Int { times_closed_outside(closures, others, track, minute) == 0 }
   }
 
   var parts = List<Closure>()
-  for closure in closures { parts.append(unbooked_parts(closure, others)) }
+  for closure in closures { parts.append(parts_of_one_outside(closure, others)) }
 
   // Any part at all has a minute that the others leave open.
   prove if parts.first() is some(part) { times_closed(parts, part.track, part.from) > 0 }
   parts
 }
 
-fn unbooked_parts(closure: Closure, plan: [Closure]) -> List<Closure> {
-  claim every part in result { is_within(part, closure) and is_unbooked(part, plan) }
-  claim every track: Text {
-    every minute: Int {
-      times_closed(result, track, minute)
-        == if covers(closure, track, minute) and times_closed(plan, track, minute) == 0 {
-          1
-        } else {
-          0
-        }
-    }
-  }
+fn parts_of_one_outside(closure: Closure, others: [Closure]) -> List<Closure> {
+  claim are_parts_outside(result, [closure], others)
 
   var parts = List<Closure>(), from = closure.from
-  bookings = plan.filter(it => overlap(it, closure)).sorted_by(it => it.from)
-  for at, booked in bookings {
-    invariant closure.from <= from and every i in 0..at { bookings[i].until <= from }
+  cuts = others.filter(it => overlap(it, closure)).sorted_by(it => it.from)
+  for at, cut in cuts {
+    invariant closure.from <= from and every i in 0..at { cuts[i].until <= from }
     invariant every track: Text {
       every minute: Int {
         times_closed(parts, track, minute)
-          == if covers(closure, track, minute)
-              and minute < from
-              and times_closed(plan, track, minute) == 0 {
-                1
-              } else {
-                0
-              }
+          == if minute < from { times_closed_outside([closure], others, track, minute) } else { 0 }
       }
     }
 
-    if from < booked.from { parts.push(Closure { ..closure, from, until: booked.from }) }
-    from = max(from, booked.until)
+    if from < cut.from { parts.push(Closure { ..closure, from, until: cut.from }) }
+    from = max(from, cut.until)
   }
 
   if from < closure.until { parts.push(Closure { ..closure, from }) }
