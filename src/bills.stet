@@ -9,7 +9,7 @@ import ./disruption { Disruption }
 import ./limits { cpu_to_run_trains, max_closures_bytes }
 import ./money { Money }
 import ./overruns { Bill, bill_for }
-import ./plans { ActualClosures, Closure }
+import ./plans { AnyClosures, Closure }
 import ./ranking { Score }
 import ./state { database, Report, State }
 
@@ -24,7 +24,7 @@ pub fn add_routes(edit router: http.Router<Text>) {
 pub data BillView is Json {
   contractor: Text,
   reported_at: Moment,
-  closures: ActualClosures,
+  closures: AnyClosures,
   overruns: List<Closure>,
   disruption: Disruption,
   planned_disruption: Money,
@@ -48,7 +48,7 @@ fn view(winner: Score, report: Report) -> BillView {
   }
 }
 
-data NewReport is Json { closures: ActualClosures }
+data NewReport is Json { closures: AnyClosures }
 
 // A report has each of the winner's closures so far, and replaces the last one, so that no overrun
 // is billed twice.

@@ -59,9 +59,9 @@ fn Terms.check_line(self) {
 fn Terms.check_charges(self) {
   claim succeeds == @has_sound_charges()
 
-  for class, rate in @charges {
-    if rate.cancellation < rate.per_minute * @longest_wait_at(rate) {
-      fail flaw("charges.{class}.cancellation", "must be at least the charge for the longest wait")
+  for name, class in @charges {
+    if class.cancellation < class.per_minute * @longest_wait_for(class) {
+      fail flaw("charges.{name}.cancellation", "must be at least the charge for the longest wait")
     }
   }
 }

@@ -4,7 +4,7 @@ import server/store
 import ./money { Money }
 import ./plans { Closure }
 import ./running { Outcome, run_trains }
-import ./terms { Name, Rate, Terms, Wait }
+import ./terms { Name, ClassTerms, Terms, Wait }
 
 pub data Delay { train: Name, minutes: Wait, charge: Money }
 pub data Cancellation { train: Name, at: Name, charge: Money }
@@ -21,10 +21,10 @@ pub Disruption is store.Row
 
 spec fn owed_for(terms: Terms, number: Int, outcome: Outcome) -> Money {
   train = terms.timetable.get(number) else return 0
-  rate = terms.charges.get(train.class) else return 0
+  class = terms.charges.get(train.class) else return 0
   match outcome {
-    :arrived(late) => rate.per_minute * late
-    :canceled(_) => rate.cancellation
+    :arrived(late) => class.per_minute * late
+    :canceled(_) => class.cancellation
   }
 }
 
@@ -84,13 +84,13 @@ pub fn Disruption.of(terms: Terms, outcomes: [Outcome]) -> Disruption {
     invariant lists_cancellations(terms, outcomes, canceled_trains(outcomes, number), cancellations)
 
     train = terms.timetable[number]
-    rate = terms.rate_of(train)
+    class = terms.class_of(train)
     match outcome {
       :arrived(0) => {}
       :arrived(minutes) =>
-        delays.push(Delay { train: train.name, minutes, charge: rate.per_minute * minutes })
+        delays.push(Delay { train: train.name, minutes, charge: class.per_minute * minutes })
       :canceled(at) =>
-        cancellations.push(Cancellation { train: train.name, at, charge: rate.cancellation })
+        cancellations.push(Cancellation { train: train.name, at, charge: class.cancellation })
     }
   }
 
@@ -106,8 +106,8 @@ pub fn Disruption.caused_by(terms: Terms, closures: [Closure]) -> Disruption {
 pub proof fn no_delay_costs_more_than_canceling(terms: Terms, closures: [Closure], number: Size) {
   require terms.are_sound()
   claim if run_trains(terms, closures).outcomes.get(number) is some(:arrived(late)) {
-    terms.charges.get(terms.timetable[number].class) is some(rate)
-      and late <= (rate.longest_wait else terms.longest_wait)
-      and owed_for(terms, number, :arrived(late)) <= rate.cancellation
+    terms.charges.get(terms.timetable[number].class) is some(class)
+      and late <= (class.longest_wait else terms.longest_wait)
+      and owed_for(terms, number, :arrived(late)) <= class.cancellation
   }
 }

@@ -30,8 +30,8 @@ spec fn lateness(train: Train, journey: [Trip], legs: Int) -> Int {
 
 // A class's own longest wait replaces the tender's.
 spec fn may_wait(terms: Terms, train: Train) -> Int {
-  rate = terms.charges.get(train.class) else return terms.longest_wait
-  rate.longest_wait else terms.longest_wait
+  class = terms.charges.get(train.class) else return terms.longest_wait
+  class.longest_wait else terms.longest_wait
 }
 
 // The train runs its legs in order. It's never early, never makes up time, and never waits too

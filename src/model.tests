@@ -4,7 +4,7 @@ import random
 import ./plans { Closure }
 import ./running { Outcome, run_trains }
 import ./samples
-import ./terms { Job, Leg, Name, Priority, Rate, Section, Terms, Train, Wait }
+import ./terms { Job, Leg, Name, Priority, ClassTerms, Section, Terms, Train, Wait }
 
 type Station = Int where 0 <= it <= 3
 type Few = Int where 1 <= it <= 3
@@ -63,9 +63,9 @@ fn World.terms(self) -> Terms {
     timetable.push(Train { name: "{at}", class: "{service.class}", from, to, legs })
   }
 
-  var charges = Map<Text, Rate>()
+  var charges = Map<Text, ClassTerms>()
   for at, class in @classes {
-    charges["{at + 1}"] = Rate {
+    charges["{at + 1}"] = ClassTerms {
       per_minute: 1,
       cancellation: 40,
       priority: class.priority,

@@ -15,8 +15,9 @@ pub Closure is Json
 
 pub type Closures = List<Closure> where it.size <= max_closures
 
-// There's room for the whole of the largest plan, and as many closures again that weren't planned.
-pub type ActualClosures = List<Closure> where it.size <= 2 * max_closures
+// A report's or a trial's closures, which needn't pass as a plan. There's room for the whole of the
+// largest plan, and as many closures again that weren't planned.
+pub type AnyClosures = List<Closure> where it.size <= 2 * max_closures
 
 pub fn Closure.minutes(self) -> Int { @until - @from }
 
@@ -65,7 +66,7 @@ pub spec fn is_fair(terms: Terms, plan: [Closure]) -> Bool {
 }
 
 // Fails unless the closures are of the line's tracks, and no two of one track overlap.
-pub fn check_closures(terms: Terms, closures: ActualClosures) {
+pub fn check_closures(terms: Terms, closures: AnyClosures) {
   claim succeeds == (are_on_line(terms, closures) and not books_twice(closures))
 
   tracks = terms.tracks()

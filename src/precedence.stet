@@ -3,8 +3,8 @@ part of running
 
 spec fn priority_of(terms: Terms, number: Int) -> Int {
   train = terms.timetable.get(number) else return 0
-  rate = terms.charges.get(train.class) else return 0
-  rate.priority else 0
+  class = terms.charges.get(train.class) else return 0
+  class.priority else 0
 }
 
 // A train's request for a track, on which to run one of its legs.

@@ -65,14 +65,14 @@ pub fn run_trains(terms: Terms, closures: [Closure]) -> Run {
   for name in terms.tracks() { tracks[name] = Track(name, closures, terms.headway) }
 
   routes = terms.timetable.map(train => terms.route(train) else panic("the terms were checked"))
-  rates = terms.timetable.map(train => terms.rate_of(train))
+  classes = terms.timetable.map(train => terms.class_of(train))
   var outcomes = List.filled(terms.timetable.size, Outcome.arrived(0)), queue = Heap<Waiting>()
   for at, train in terms.timetable {
     invariant are_at_their_starts(terms, queue.items(), at)
     invariant is_heap(queue.items(), goes_first)
     invariant every it in queue.items() { it.priority == priority_of(terms, it.train) }
 
-    priority = rates[at].priority else 0
+    priority = classes[at].priority else 0
     queue.push(
       Waiting { priority, ready: train.legs[0].departs, train: at, leg: 0, late: 0 },
       goes_first,
@@ -104,7 +104,7 @@ pub fn run_trains(terms: Terms, closures: [Closure]) -> Run {
     section = terms.line[routes[waiting.train].section_of(waiting.leg)]
     leg = train.legs[waiting.leg]
     minutes = leg.arrives - leg.departs
-    latest = leg.departs + terms.longest_wait_at(rates[waiting.train])
+    latest = leg.departs + terms.longest_wait_for(classes[waiting.train])
 
     slot = soonest_track(tracks, section, direction, waiting.ready, minutes, latest)
     (name, enters) = slot else {

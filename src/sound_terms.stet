@@ -32,8 +32,8 @@ spec fn Terms.is_new_track(self, at: Int, k: Int) -> Bool {
 
 // No delay costs more than a cancellation.
 spec fn Terms.has_sound_charges(self) -> Bool {
-  every _, rate in @charges {
-    rate.per_minute * (rate.longest_wait else @longest_wait) <= rate.cancellation
+  every _, class in @charges {
+    class.per_minute * (class.longest_wait else @longest_wait) <= class.cancellation
   }
 }
 

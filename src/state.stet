@@ -8,7 +8,7 @@ import server/store
 import ./disruption { Disruption }
 import ./money { Price }
 import ./overruns { Bill }
-import ./plans { ActualClosures, Closures }
+import ./plans { AnyClosures, Closures }
 import ./ranking { Score }
 import ./terms { Terms }
 
@@ -43,7 +43,7 @@ pub data Contractor { name: Text }
 pub data Bid { contractor: Text, price: Price, closures: Closures, sealed_at: Moment }
 
 // The closures that the division says the winner really made, and what it owes for them.
-pub data Report { closures: ActualClosures, reported_at: Moment, bill: Bill }
+pub data Report { closures: AnyClosures, reported_at: Moment, bill: Bill }
 
 pub type State {
   // Those whom the division has approved, by their account's id.

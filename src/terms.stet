@@ -29,14 +29,14 @@ pub data Leg { departs: Minute, arrives: Minute }
 pub data Train { name: Name, class: Name, from: Name, to: Name, legs: List<Leg> }
 
 // The terms for one class of train. What the division left out stays none, so that it isn't shown.
-pub data Rate {
+pub data ClassTerms {
   per_minute: PerMinute,
   cancellation: PerTrain,
   priority: Priority? = none,  // The highest goes first, and none counts as 0.
   longest_wait: Wait? = none,  // in place of the tender's
 }
 
-pub Rate is Json { null_is_none = false }
+pub ClassTerms is Json { null_is_none = false }
 
 // The track has to be closed for `minutes` in all. Closures under `shortest_closure` don't count.
 pub data Job { track: Name, minutes: Length, shortest_closure: Length }
@@ -52,9 +52,9 @@ pub data Terms {
   starts_at: Moment,
   line: Line,
   timetable: Timetable,
-  headway: Headway,          // the least gap between two trains on one track
-  longest_wait: Wait,        // A train that would wait longer, in all, is canceled.
-  charges: Map<Text, Rate>,  // by class of train
+  headway: Headway,                // the least gap between two trains on one track
+  longest_wait: Wait,              // A train that would wait longer, in all, is canceled.
+  charges: Map<Text, ClassTerms>,  // by class of train
   overrun_fee: PerMinute,
   work: List<Job>,
   window: Window,  // when tracks may be closed
@@ -63,11 +63,13 @@ pub data Terms {
 pub Terms is Json
 
 // The terms have to have passed `check`.
-pub fn Terms.rate_of(self, train: Train) -> Rate {
+pub fn Terms.class_of(self, train: Train) -> ClassTerms {
   @charges.get(train.class) else panic("the terms were checked")
 }
 
-pub fn Terms.longest_wait_at(self, rate: Rate) -> Wait { rate.longest_wait else @longest_wait }
+pub fn Terms.longest_wait_for(self, class: ClassTerms) -> Wait {
+  class.longest_wait else @longest_wait
+}
 
 // An outbound train meets the sections in the order that the line lists them.
 pub type Direction = outbound | inbound

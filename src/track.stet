@@ -79,7 +79,7 @@ pub type Track {
   ended_by: List<Int>,
   // For each passage, whether no train could fit between it and the one before. A search can then
   // pass a long queue without weighing each train in it.
-  is_close_behind: List<Bool> = [],
+  is_in_queue: List<Bool> = [],
 }
   claim opposing_trains_never_meet(@passages)
   claim every passage in @passages {
@@ -98,9 +98,9 @@ pub type Track {
   }
   claim @positions.size == @passages.size
   claim every i in 0..@passages.size { @given.get(@positions[i]) == @passages[i] }
-  claim @is_close_behind.size == @passages.size
+  claim @is_in_queue.size == @passages.size
   claim every i in 0..@passages.size {
-    if @is_close_behind[i] {
+    if @is_in_queue[i] {
       i > 0 and leave_no_room(@passages[i - 1], @passages[i], @headway)
     }
   }
@@ -198,7 +198,7 @@ pub fn Track.next_slot(
 
     // It has to go behind that train, and the whole of the queue that follows it.
     next_train += 1
-    while @is_close_behind.get(next_train) is some(true) { next_train += 1 }
+    while @is_in_queue.get(next_train) is some(true) { next_train += 1 }
 
     last = @given[@positions[next_train - 1]]
     enters = max(enters, last.first_behind(direction, minutes) + @headway)
@@ -251,8 +251,8 @@ pub fn Track.admit(
   is_close = @passage_at(at - 1) is some(ahead) and added.is_close_behind(ahead, @headway)
   next_is_close = @passage_at(at) is some(behind) and behind.is_close_behind(added, @headway)
 
-  @is_close_behind.insert(at, is_close)
-  if next_is_close { @is_close_behind[at + 1] = true }
+  @is_in_queue.insert(at, is_close)
+  if next_is_close { @is_in_queue[at + 1] = true }
   @passages = proof_only(@passages[..at] + [added] + @passages[at..])
   @positions.insert(at, u16(@given.size))
   @given.push(added)

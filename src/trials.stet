@@ -7,7 +7,7 @@ import server/verbs { Verbs }
 import ./disruption { Disruption }
 import ./limits { cpu_to_run_trains, max_closures_bytes, max_tender_bytes }
 import ./money { Money, Price }
-import ./plans { ActualClosures }
+import ./plans { AnyClosures }
 import ./ranking { place_among, Score }
 import ./running { run_trains }
 import ./state { database, State }
@@ -26,7 +26,7 @@ pub fn add_routes(edit router: http.Router<Text>) {
   })
 }
 
-pub data Trial { closures: ActualClosures, price: Price? = none }
+pub data Trial { closures: AnyClosures, price: Price? = none }
 pub Trial is Json { null_is_none = false }
 
 // `total` and `rank` are left out unless the trial has a price. A `rank` of `some(none)` is null.
@@ -79,7 +79,7 @@ pub fn trial_reply(state: State, id: Str, trial: Trial) -> TrialResult {
 
 // The bids that these closures would be placed among, or none if they get no place. That takes a
 // ranking, since a few trials at different prices would give away the totals of sealed bids.
-fn rivals(state: State, id: Str, terms: Terms, closures: ActualClosures) -> List<Score>? {
+fn rivals(state: State, id: Str, terms: Terms, closures: AnyClosures) -> List<Score>? {
   some(:ranked(scores)) = state.tenders.get(id)?.stage else return none
   if closures.size <= max_closures and plans.is_acceptable(terms, closures) { scores } else { none }
 }
@@ -87,7 +87,7 @@ fn rivals(state: State, id: Str, terms: Terms, closures: ActualClosures) -> List
 // One body is read as each of these in turn, so that no flaw in the closures, not even one that
 // gets 400, is reported before a flaw in the terms.
 data TermsPart is Json { terms: Terms, closures: RawJson? }
-data ClosuresPart is Json { terms: RawJson, closures: ActualClosures }
+data ClosuresPart is Json { terms: RawJson, closures: AnyClosures }
 
 fn try_terms(
   _: Staff<Text>,
@@ -102,7 +102,7 @@ fn try_terms(
   request.compute(() => run_trial(draft.terms, closures))
 }
 
-fn run_trial(terms: Terms, closures: ActualClosures) -> TrialResult {
+fn run_trial(terms: Terms, closures: AnyClosures) -> TrialResult {
   plans.check_closures(terms, closures)
   run = run_trains(terms, closures)
   TrialResult {
