@@ -6,6 +6,7 @@ import server/private_rows { Private }
 import server/verbs { Verbs }
 import ./access
 import ./limits { max_closures_bytes }
+import ./lookups
 import ./money { Money, Price }
 import ./plans { Closures }
 import ./state { Bid, database, State }
@@ -31,8 +32,8 @@ fn seal(caller: SignedIn<Text>, request: Request, id: Str, new: NewBid) -> Respo
   database.write(request, caller, (state, tx) => {
     contractor = state.contractors.get(tx.user_id)
       else fail error.forbidden("only an approved contractor may bid", code: "not_approved")
-    state.check_open(id, tx.now)
-    plans.check_plan(state.terms_of(id), new.closures)
+    lookups.check_open(state, id, tx.now)
+    plans.check_plan(lookups.terms_of(state, id), new.closures)
 
     bid = Bid {
       contractor: contractor.name,
@@ -56,7 +57,7 @@ pub fn bid_reply(state: State, caller: SignedIn<Text>, id: Str) -> BidView {
 
 fn withdraw(caller: SignedIn<Text>, request: Request, id: Str) -> Response {
   database.write(request, caller, (state, tx) => {
-    state.check_open(id, tx.now)
+    lookups.check_open(state, id, tx.now)
     if not state.bids.has((id, tx.user_id)) { fail error.not_found() }
     state.bids.remove((id, tx.user_id))
     http.empty(204)

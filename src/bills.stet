@@ -7,6 +7,7 @@ import server/verbs { Verbs }
 import ./access
 import ./disruption { Disruption }
 import ./limits { cpu_to_run_trains, max_closures_bytes }
+import ./lookups
 import ./money { Money }
 import ./overruns { Bill, bill_for }
 import ./plans { AnyClosures, Closure }
@@ -54,12 +55,12 @@ data NewReport is Json { closures: AnyClosures }
 // is billed twice.
 fn report_closures(division: Staff<Text>, request: Request, id: Str, new: NewReport) -> Response {
   database.write(request, division, (state, tx) => {
-    winner = state.ranking(id).first() else fail error.conflict("nobody bid", code: "no_winner")
-    terms = state.terms_of(id)
+    winner = lookups.ranking_of(state, id).first()
+      else fail error.conflict("nobody bid", code: "no_winner")
+    terms = lookups.terms_of(state, id)
     plans.check_closures(terms, new.closures)
 
-    bid = access.opened_bid(state, id, winner.bidder) else panic("a ranked bid is open")
-    planned = state.disruptions.get((id, winner.bidder)) else panic("a ranked bid was judged")
+    (bid, planned) = lookups.ranked_bid(state, id, winner)
     bill = bill_for(terms, bid.closures, planned, new.closures)
     report = Report { closures: new.closures, reported_at: tx.now, bill }
     state.reports.put(id, Private(winner.bidder, report))
@@ -73,5 +74,5 @@ fn show(caller: SignedIn<Text>, request: Request, id: Str) -> BillView {
 
 pub fn bill_reply(state: State, caller: SignedIn<Text>, id: Str) -> BillView {
   report = error.found(access.report(state, caller, id))
-  view(state.ranking(id).first() else panic("only a winner is billed"), report)
+  view(lookups.ranking_of(state, id).first() else panic("only a winner is billed"), report)
 }

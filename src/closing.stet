@@ -5,6 +5,7 @@ import server/rules
 import server/saved_state { Tx }
 import ./access
 import ./disruption { Disruption }
+import ./lookups
 import ./ranking { rank, Score }
 import ./state { Bid, database, State }
 
@@ -83,7 +84,7 @@ fn bidders(state: State, id: Str) -> List<Text> {
 
 fn judge(edit state: State, id: Str, bidder: Str) {
   plan = opened(state, id, bidder).closures
-  state.disruptions.insert((id, bidder), Disruption.caused_by(state.terms_of(id), plan))
+  state.disruptions.insert((id, bidder), Disruption.caused_by(lookups.terms_of(state, id), plan))
 }
 
 fn rank_bids(state: State, id: Str) -> List<Score> {

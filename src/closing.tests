@@ -23,5 +23,5 @@ test "a bid that an earlier build sealed is ranked, even if it closes a track wi
     expect tx.broken_rule is none
   }
 
-  expect state.ranking("t").map(it => (it.contractor, it.total())) == [("cy", 5633)]
+  expect lookups.ranking_of(state, "t").map(it => (it.contractor, it.total())) == [("cy", 5633)]
 }

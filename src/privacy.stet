@@ -6,6 +6,7 @@ import server/private_rows { Private }
 import ./bids { BidView }
 import ./bills { BillView }
 import ./contractors { Approved }
+import ./lookups
 import ./results { JudgedBid, Rank, RankingView }
 import ./state { Bid, division_role, Report, State }
 import ./tenders { TenderList, TenderView, Wanted }
@@ -42,7 +43,7 @@ fn reply_to(state: State, caller: SignedIn<Text>, asked: Read) -> Reply {
       :contractors => Reply.contractors(contractors.list_reply(state))
       :tenders(wanted) => :tenders(tenders.list_reply(state, wanted))
       :tender(id) => :tender(tenders.tender_reply(state, id))
-      :terms(id) => :terms(state.terms_of(id))
+      :terms(id) => :terms(lookups.terms_of(state, id))
       :trial(id, trial) => :trial(trials.trial_reply(state, id, trial))
       :bid(id) => :bid(bids.bid_reply(state, caller, id))
       :ranking(id) => :ranking(results.ranking_reply(state, id))

@@ -3,8 +3,8 @@ import error
 import json { Json }
 import server/http { Request, SignedIn }
 import server/verbs { Verbs }
-import ./access
 import ./disruption { Disruption }
+import ./lookups
 import ./money { Money }
 import ./plans { Closures }
 import ./ranking { Score }
@@ -25,7 +25,7 @@ fn show_ranking(_: SignedIn<Text>, request: Request, id: Str) -> RankingView {
 }
 
 pub fn ranking_reply(state: State, id: Str) -> RankingView {
-  scores = state.ranking(id)
+  scores = lookups.ranking_of(state, id)
   var places = List<Place>()
   for at, score in scores {
     Score { contractor, price, disruption, .. } = score
@@ -51,9 +51,8 @@ fn show_bid(_: SignedIn<Text>, request: Request, id: Str, rank: Rank) -> JudgedB
 }
 
 pub fn judged_bid_reply(state: State, id: Str, rank: Rank) -> JudgedBid {
-  score = error.found(state.ranking(id).get(rank - 1))
-  Bid { contractor, price, closures, sealed_at } =
-    access.opened_bid(state, id, score.bidder) else panic("a ranked bid is open")
-  disruption = state.disruptions.get((id, score.bidder)) else panic("a ranked bid was judged")
+  score = error.found(lookups.ranking_of(state, id).get(rank - 1))
+  (bid, disruption) = lookups.ranked_bid(state, id, score)
+  Bid { contractor, price, closures, sealed_at } = bid
   JudgedBid { contractor, price, closures, sealed_at, disruption, total: score.total() }
 }

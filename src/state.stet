@@ -1,7 +1,6 @@
 // The stored data, and the rules that every change to it has to pass.
 part proved_rules
 
-import error
 import server/private_rows { Private }
 import server/saved_state { Tx }
 import server/store
@@ -62,20 +61,6 @@ pub type State {
 pub State is store.Tables
 
 pub const database = saved_state.Database<State>.new()
-
-pub fn State.terms_of(self, id: Str) -> Terms { error.found(@terms.get(id)) }
-
-pub fn State.check_open(self, id: Str, now: Moment) {
-  if not error.found(@tenders.get(id)).takes_bids(now) {
-    fail error.conflict("bidding has ended", code: "closed")
-  }
-}
-
-pub fn State.ranking(self, id: Str) -> List<Score> {
-  :ranked(scores) = error.found(@tenders.get(id)).stage
-    else fail error.conflict("this tender has no ranking", code: "not_ranked")
-  scores
-}
 
 pub State is saved_state.Stored {
   keeps_members = true

@@ -5,6 +5,7 @@ import server/http { Created, Reply, Request, Response, SignedIn, Staff }
 import server/saved_state
 import server/verbs { Verbs }
 import ./limits { cpu_to_run_trains, max_tender_bytes }
+import ./lookups
 import ./state { database, State, Tender, Title }
 import ./terms { flaw, Terms }
 
@@ -79,13 +80,13 @@ pub fn tender_reply(state: State, id: Str) -> TenderView {
 }
 
 fn show_terms(_: SignedIn<Text>, request: Request, id: Str) -> Terms {
-  database.read(request, state => state.terms_of(id))
+  database.read(request, state => lookups.terms_of(state, id))
 }
 
 // Terms can't be corrected, so this is the way out of a mistake. The bids stay sealed for good.
 fn cancel(division: Staff<Text>, request: Request, id: Str) -> Response {
   database.write(request, division, (state, tx) => {
-    state.check_open(id, tx.now)
+    lookups.check_open(state, id, tx.now)
     _ = state.tenders.update(id, tender => { tender.stage = :canceled })
     http.empty(204)
   })

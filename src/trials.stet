@@ -6,6 +6,7 @@ import server/http { Later, Request, SignedIn, Staff }
 import server/verbs { Verbs }
 import ./disruption { Disruption }
 import ./limits { cpu_to_run_trains, max_closures_bytes, max_tender_bytes }
+import ./lookups
 import ./money { Money, Price }
 import ./plans { AnyClosures }
 import ./ranking { place_among, Score }
@@ -67,7 +68,7 @@ pub fn trial_reply(state: State, id: Str, trial: Trial) -> TrialResult {
       and rank == place_among(scores, total, result.disruption.charge)
   }
 
-  terms = state.terms_of(id)
+  terms = lookups.terms_of(state, id)
   tried = run_trial(terms, trial.closures)
   price = trial.price else return tried
 
