@@ -16,11 +16,8 @@
 
 ## Other rules
 ### Terms
-- Charges are refused if a class's cancellation costs less than its longest wait, since blocking the line could then beat keeping trains moving.
-- A timetable is refused unless every train runs on time with no track closed, under its own priorities, so that no contractor pays for its conflicts.
-- A tender has to close no later than its window opens. It has at least one job, and at most one for each track.
 - A class's `priority` or `longest_wait` may be left out, but `null` gets 400, as it isn't a whole number.
-- Any flaw in the terms, including a window that's too long, is reported before a `closes_at` that's too early or too late. `POST /trial` reports it before any flaw in the closures, even a 422 before a 400.
+- `POST /trial` reports any flaw in the terms before any in the closures, even a 422 before a 400.
 
 ### Trains
 - If tracks are equally soon, a train going the way that the line is listed takes the first, and an opposing one takes the last.
